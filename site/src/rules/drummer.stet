@@ -1,0 +1,101 @@
+// Which hand plays each press.
+import ./arm { Arm, Press, stroke_ms }
+import ./geometry { Line }
+import ./kit { Drum }
+import ./sockets { Socket }
+
+pub const first_arms = 2
+pub const most_arms = 8
+
+// No arm is long enough; or each that's long enough is in the middle of a stroke; or those that are
+// free can't get there in time.
+pub type Excuse = too_far | hands_full | too_late
+
+pub type Outcome = clean(Socket) | glancing(Excuse)
+
+pub type Drummer { pub readonly arms: List<Arm> }
+  claim first_arms <= @arms.size <= most_arms
+  claim every later in 0..@arms.size {
+    every earlier in 0..later { @arms[earlier].socket != @arms[later].socket }
+  }
+
+pub fn Drummer.new() -> Drummer {
+  Drummer { arms: [Arm { socket: :left_shoulder }, Arm { socket: :right_shoulder }] }
+}
+
+pub fn Drummer.has_arm(self, socket: Socket) -> Bool { @arms.any(arm => arm.socket == socket) }
+
+pub fn Drummer.covers(self, drum: Drum) -> Bool { @arms.any(arm => arm.socket.covers(drum)) }
+
+pub fn Drummer.with_arm(self, socket: Socket) -> Drummer {
+  require @arms.size < most_arms and not @has_arm(socket)
+
+  Drummer { arms: @arms + [Arm { socket }] }
+}
+
+// What the press would come out as.
+pub fn Drummer.outcome(self, press: Press) -> Outcome {
+  // A glancing click happens when no free hand can reach, and only then.
+  claim (result is :glancing(_))
+    == every arm in @arms { not (arm.is_free(press.time) and arm.can_reach(press)) }
+  claim if result is :clean(socket) {
+    any arm in @arms {
+      arm.socket == socket and arm.is_free(press.time) and arm.can_reach(press)
+    }
+  }
+
+  index = @choose(press) else return :glancing(@excuse(press))
+  :clean(@arms[index].socket)
+}
+
+// The drummer once it has played the press. A glancing click takes up no hand, so that one miss
+// never causes the next.
+pub fn Drummer.after(self, press: Press) -> Drummer {
+  claim result.arms.size == @arms.size
+  claim every index, arm in @arms {
+    result.arms[index] == if @outcome(press) == :clean(arm.socket) { arm.after(press) } else { arm }
+  }
+
+  var arms = @arms
+  if @choose(press) is some(index) { arms[index] = arms[index].after(press) }
+  Drummer { arms }
+}
+
+// Of the arms that can play the press, this finds the one that crosses the fewest others, and then
+// the one that needs the least effort.
+fn Drummer.choose(self, press: Press) -> Size? {
+  claim (result is none) == every arm in @arms { not arm.can_play(press) }
+  claim if result is some(index) { index < @arms.size and @arms[index].can_play(press) }
+  claim if result is some(index) {
+    every arm in @arms {
+      if arm.can_play(press) {
+        @awkwardness(@arms[index], press) <= @awkwardness(arm, press)
+      }
+    }
+  }
+
+  var best: Size? = none
+  for index, arm in @arms {
+    if not arm.can_play(press) { continue }
+    if best is some(other) and @awkwardness(@arms[other], press) <= @awkwardness(arm, press) {
+      continue
+    }
+
+    best = index
+  }
+
+  best
+}
+
+// The stretch never crosses the arm's own line, since the two share a root.
+fn Drummer.awkwardness(self, arm: Arm, press: Press) -> (Int, Int) {
+  stretch = Line { from: arm.socket.root, to: press.drum.place }
+  crossings = @arms.count(other => stretch.crosses(other.line(press.time)))
+  (crossings, arm.effort(press))
+}
+
+fn Drummer.excuse(self, press: Press) -> Excuse {
+  if not @covers(press.drum) { return :too_far }
+  has_free_hand = @arms.any(arm => arm.socket.covers(press.drum) and arm.is_free(press.time))
+  if has_free_hand { :too_late } else { :hands_full }
+}
