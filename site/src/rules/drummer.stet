@@ -1,5 +1,5 @@
 // Which hand plays each press.
-import ./arm { Arm, Press, stroke_ms }
+import ./arm { Arm, Press }
 import ./geometry { Line }
 import ./kit { Drum }
 import ./sockets { Socket }
@@ -27,8 +27,12 @@ pub fn Drummer.has_arm(self, socket: Socket) -> Bool { @arms.any(arm => arm.sock
 
 pub fn Drummer.covers(self, drum: Drum) -> Bool { @arms.any(arm => arm.socket.covers(drum)) }
 
+pub fn Drummer.can_grow(self, socket: Socket) -> Bool {
+  @arms.size < most_arms and not @has_arm(socket)
+}
+
 pub fn Drummer.with_arm(self, socket: Socket) -> Drummer {
-  require @arms.size < most_arms and not @has_arm(socket)
+  require @can_grow(socket)
 
   Drummer { arms: @arms + [Arm { socket }] }
 }
@@ -56,7 +60,7 @@ pub fn Drummer.after(self, press: Press) -> Drummer {
     result.arms[index] == if @outcome(press) == :clean(arm.socket) { arm.after(press) } else { arm }
   }
 
-  var arms = @arms
+  var arms = copy @arms
   if @choose(press) is some(index) { arms[index] = arms[index].after(press) }
   Drummer { arms }
 }

@@ -14,8 +14,8 @@ pub table Socket | label: Str       | root: Point  | center: Point {
   right_neck     | "right neck"     | at(36, -74)  | at(125, -175)
   left_waist     | "left waist"     | at(-80, 38)  | at(-270, 85)
   right_waist    | "right waist"    | at(80, 38)   | at(270, 85)
-  left_back      | "left back"      | at(-55, -55) | at(-250, -125)
-  right_back     | "right back"     | at(55, -55)  | at(250, -125)
+  left_back      | "left back"      | at(-55, -55) | at(-250, -160)
+  right_back     | "right back"     | at(55, -55)  | at(250, -160)
   left_hip       | "left hip"       | at(-72, 68)  | at(-130, 105)
   right_hip      | "right hip"      | at(72, 68)   | at(130, 105)
 }

@@ -7,7 +7,7 @@ expect keys_covered(:right_shoulder) == "UIOFGHJKL"
 expect keys_covered(:left_ribs) == "QWERASDFG"
 expect keys_covered(:left_neck) == "WERTYU"
 expect keys_covered(:left_waist) == "QWRASDFG"
-expect keys_covered(:left_back) == "QWERTASDF"
+expect keys_covered(:left_back) == "QWERTS"
 expect keys_covered(:left_hip) == "RSDFGHJ"
 
 test "every drum is within the span of some socket" (drum: Drum) {
