@@ -31,10 +31,26 @@ pub fn Drummer.can_grow(self, socket: Socket) -> Bool {
   @arms.size < most_arms and not @has_arm(socket)
 }
 
-pub fn Drummer.with_arm(self, socket: Socket) -> Drummer {
-  require @can_grow(socket)
+pub fn Drummer.with_arm(take self, socket: Socket) -> Drummer {
+  proved require @can_grow(socket)
 
-  Drummer { arms: @arms + [Arm { socket }] }
+  @arms.push(Arm { socket })
+  self
+}
+
+pub fn Drummer.without_grown_arms(self) -> Drummer { Drummer { arms: @arms[..first_arms] } }
+
+// There are more sockets than arms.
+pub proof fn has_room_to_grow(drummer: Drummer) {
+  require drummer.arms.size < most_arms
+  claim any socket: Socket { drummer.can_grow(socket) }
+
+  taken = drummer.arms.map(arm => arm.socket)
+  if Socket.all.first_where(socket => not taken.has(socket)) is some(open) {
+    prove drummer.can_grow(open)
+  } else {
+    pigeonhole(Socket.all, socket => socket, taken)
+  }
 }
 
 // What the press would come out as.
