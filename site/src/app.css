@@ -1,0 +1,32 @@
+main {
+  display: grid;
+  grid-template: minmax(0, 1fr) auto / minmax(0, 1fr);
+  height: 100dvh;
+}
+
+.scene { grid-area: 1 / 1; }
+
+/* The header lies over the stage's top corners, which the kit leaves empty. */
+header {
+  grid-area: 1 / 1;
+  z-index: 1;
+  display: flex;
+  align-items: start;
+  justify-content: space-between;
+  padding: 2.6vmin 3.4vmin;
+  pointer-events: none;
+}
+
+h1 {
+  margin: 0;
+  color: var(--cream);
+  font-size: clamp(1.2rem, min(3.4vw, 6vh), 4.5rem);
+  font-weight: 900;
+  line-height: 0.9;
+  text-transform: uppercase;
+  text-shadow: 0.07em 0.08em 0 var(--ink);
+  rotate: -6deg;
+}
+
+h1 span { display: block; color: var(--gold); }
+h1 span + span { color: var(--pink); font-size: 1.3em; }
