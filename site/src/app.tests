@@ -1,9 +1,57 @@
-import test_tabs { css, open_tab }
+import test_tabs { css, open_tab, wait }
+import ./audio/speaker { Speaker }
+import ./helpers { SilentSpeaker, heard }
+import ./rules/kit { Drum }
 
-with test_tabs
+with test_tabs, Speaker = SilentSpeaker {}
 
 test "the kit shows twenty keys, and dims the six that two arms can't reach" {
   tab = open_tab("/")
   expect tab.texts(css(".piece .letter")).join("") == "QWERTYUIOPASDFGHJKL;"
   expect tab.texts(css(".too-far .letter")).join("") == "QTYPA;"
+}
+
+test "each key makes its one sound before any time has passed" {
+  tab = open_tab("/")
+  for index, drum in Drum.all {
+    tab.press(drum.cap.lower_ascii())
+    expect heard().size == index + 1
+    expect heard()[index] == if "QTYPA;".contains(drum.cap) { :click(drum) } else { :hit(drum) }
+    wait(500ms)
+  }
+}
+
+test "three keys at once make two hits and a click" {
+  tab = open_tab("/")
+  for key in ["d", "j", "f"] { tab.key_down(key) }
+  expect heard() == [:hit(:kick), :hit(:hi_hat), :click(:snare)]
+}
+
+test "a held key sounds once, and a browser's shortcut not at all" {
+  tab = open_tab("/")
+  tab.key_down("f")
+  wait(1s)
+  tab.key_repeat("f")
+  tab.key_up("f")
+  for key in ["ctrl+f", "alt+d", "meta+k", "z"] { tab.press(key) }
+  tab.press("shift+j")
+  expect heard() == [:hit(:snare), :hit(:hi_hat)]
+}
+
+test "a mouse plays a drum with its main button" {
+  tab = open_tab("/")
+  tab.click(css("#drum-cowbell"))
+  tab.right_click(css("#drum-ride"))
+  expect heard() == [:hit(:cowbell)]
+}
+
+test "each finger sounds as it lands, and not again as it slides or lifts" {
+  tab = open_tab("/")
+  tab.finger_down(css("#stage"), -285, 190, finger: 1)
+  tab.finger_down(css("#stage"), 172, 175, finger: 2)
+  expect heard() == [:hit(:kick), :hit(:hi_hat)]
+  tab.finger_move(css("#stage"), 285, 160, finger: 2)
+  tab.finger_up(finger: 1)
+  tab.finger_up(finger: 2)
+  expect heard().size == 2
 }

@@ -1,3 +1,5 @@
+.piece { cursor: pointer; }
+.target { fill: transparent; stroke: none; }
 .cap { fill: var(--cream); }
 .letter { fill: var(--ink); stroke: none; font-size: 19px; }
 .name { fill: var(--cream); stroke-width: 4; font-size: 12px; }

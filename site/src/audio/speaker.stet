@@ -1,0 +1,17 @@
+// The page's only way to make a sound. It's a port so that claims can count the sounds, and tests
+// can listen to them.
+import ../rules/kit { Drum }
+
+// A click names its drum so that it comes from the right side of the stage.
+pub type Sound = hit(Drum) | click(Drum)
+
+pub port Speaker {
+  // Gets the sounds ready, so that a first press doesn't wait for its own.
+  prepare()
+
+  // A browser allows sound only after a key, a click or the lift of a finger. This asks again.
+  wake()
+
+  // Starts the sound at once.
+  play(sound: Sound)
+}
