@@ -1,18 +1,34 @@
 // What's happening on the stage, and the ways to change it.
 import ./audio/speaker { Sound, Speaker }
 import ./rules/arm { Millis, Press }
-import ./rules/drummer { Drummer }
+import ./rules/drummer { Drummer, Outcome }
 import ./rules/kit { Drum }
 import ./rules/show { Show }
 
+// Nothing in the picture moves for longer than this after whatever set it off.
+const settle_ms = 900
+
+pub data Stroke { key id: Int, press: Press, outcome: Outcome }
+
 pub var show = Show()
+
+// The time that the picture shows, and the presses whose effects can still be seen then.
+pub var now: Millis = 0
+pub var strokes: List<Stroke> = []
+var stroke_count = 0
+
+pub fn age(stroke: Stroke) -> Int { Int(@now) - stroke.press.time }
 
 pub fn press(drum: Drum) {
   claim Speaker.play.calls.size == 1
 
-  played = Press { drum, time: read_clock() }
+  read_clock()
+  played = Press { drum, time: @now }
   make_sound(@show.round.drummer, played)
-  _ = @show.play(played)
+  outcome = @show.play(played)
+  @stroke_count += 1
+  @strokes.push(Stroke { id: @stroke_count, press: played, outcome })
+  animate()
 }
 
 fn make_sound(drummer: Drummer, played: Press) {
@@ -28,4 +44,19 @@ fn make_sound(drummer: Drummer, played: Press) {
   })
 }
 
-fn read_clock() -> Millis { Millis(Clock.monotonic_micros() / 1000) }
+fn read_clock() {
+  @now = Millis(Clock.monotonic_micros() / 1000)
+  settled = Int(@now) - settle_ms
+  @strokes.retain(stroke => stroke.press.time > settled)
+}
+
+// This stops once the picture has settled, so that an idle page draws no frames.
+action animate() {
+  restart if running
+
+  until = Int(@now) + settle_ms
+  while @now < until {
+    _ = await Window.next_frame()
+    read_clock()
+  }
+}

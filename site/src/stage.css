@@ -16,3 +16,6 @@ svg {
 }
 
 svg :global(text) { paint-order: stroke; }
+
+/* An arm that's passing over a drum mustn't take the tap that was meant for it. */
+.in-front { pointer-events: none; }
