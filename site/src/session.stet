@@ -1,6 +1,6 @@
 // What's happening on the stage, and the ways to change it.
 import ./audio/speaker { Sound, Speaker }
-import ./rules/arm { Millis, Press }
+import ./rules/arm { Arm, Millis, Press }
 import ./rules/drummer { Drummer, Outcome }
 import ./rules/kit { Drum }
 import ./rules/show { Show }
@@ -8,7 +8,8 @@ import ./rules/show { Show }
 // Nothing in the picture moves for longer than this after whatever set it off.
 const settle_ms = 900
 
-pub data Stroke { key id: Int, press: Press, outcome: Outcome }
+// `hand_was` is the arm that made a clean hit, as it was just before.
+pub data Stroke { key id: Int, press: Press, outcome: Outcome, hand_was: Arm? }
 
 pub var show = Show()
 
@@ -24,10 +25,12 @@ pub fn press(drum: Drum) {
 
   read_clock()
   played = Press { drum, time: @now }
-  make_sound(@show.round.drummer, played)
+  drummer = @show.round.drummer
+  make_sound(drummer, played)
   outcome = @show.play(played)
+  hand_was = drummer.arms.first_where(arm => outcome == :clean(arm.socket))
   @stroke_count += 1
-  @strokes.push(Stroke { id: @stroke_count, press: played, outcome })
+  @strokes.push(Stroke { id: @stroke_count, press: played, outcome, hand_was })
   animate()
 }
 

@@ -40,3 +40,24 @@ test "a drum can be tapped through the stick that's on it" {
   tab.pointer_down()
   expect heard() == [:hit(:snare), :hit(:snare)]
 }
+
+test "a clean hit lights its key, and bursts in the color of the hand that made it" {
+  tab = open_tab("/")
+  tab.press("k")
+  tab.press("q")
+  expect tab.texts(css(".struck .letter")) == ["K"]
+  expect tab.attribute(css(".burst"), "stroke")
+    == tab.attribute(css("#arm-right_shoulder .sleeve"), "stroke")
+  wait(1s)
+  expect tab.count(css(".struck")) == 0 and tab.count(css(".burst")) == 0
+}
+
+test "each click says why it happened" {
+  tab = open_tab("/")
+  for key in ["q", "d", "s"] { tab.press(key) }
+  wait(100ms)
+  tab.press("e")
+  expect tab.texts(css(".glance")) == ["Too far!", "Hands full!", "Too quick!"]
+  wait(1s)
+  expect tab.count(css(".glance")) == 0
+}

@@ -4,6 +4,12 @@
 .letter { fill: var(--ink); stroke: none; font-size: 19px; }
 .name { fill: var(--cream); stroke-width: 4; font-size: 12px; }
 
+.struck .cap { fill: var(--pink); }
+
 .too-far .instrument { filter: saturate(0.3) brightness(0.62); }
 .too-far .cap { fill: var(--ink); stroke: var(--lilac); stroke-width: 1.5; stroke-dasharray: 3 4; }
 .too-far :is(.letter, .name) { fill: var(--lilac); }
+
+@media (prefers-reduced-motion: reduce) {
+  .instrument { transform: none; }
+}
