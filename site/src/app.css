@@ -30,3 +30,8 @@ h1 {
 
 h1 span { display: block; color: var(--gold); }
 h1 span + span { color: var(--pink); font-size: 1.3em; }
+
+.score { display: flex; gap: 1.2em; margin: 0; font-size: clamp(0.7rem, 2vmin, 1.3rem); text-align: right; }
+.score dt { color: var(--lilac); font-size: 0.9em; font-weight: 700; }
+.score dd { margin: 0; font-size: 2.2em; font-weight: 900; font-variant-numeric: tabular-nums; line-height: 1; }
+.score div + div dd { color: var(--pink); }

@@ -1,5 +1,6 @@
 import ./audio/speaker { Speaker }
 import ./audio/web_speaker { WebSpeaker }
+import ./controls { Controls }
 import ./rules/kit { Drum }
 import ./session
 import ./stage { Stage }
@@ -13,16 +14,30 @@ task prepare_sounds { Speaker.prepare() }
 
 fn handle_key(event: KeyEvent) {
   if event.ctrl or event.meta or event.alt { return }
-  drum = Drum.for_key(event.code) else return
-  event.prevent_default()
-  if not event.repeat { session.press(drum) }
+  if Drum.for_key(event.code) is some(drum) {
+    event.prevent_default()
+    if not event.repeat { session.press(drum) }
+  } else if event.code == "Space" and event.target_is_self {
+    // A control that has the focus gets Space for itself.
+    event.prevent_default()
+    if not event.repeat { session.play_or_pause() }
+  }
 }
 
 view Page() {
   <main class="dark" on.keydown={handle_key(event)} on.pointerup={Speaker.wake()}>
     <header>
       <h1>"One " <span>"More "</span> <span>"Arm"</span></h1>
+      if session.show.phase != :warm_up { <Score/> }
     </header>
     <div class="scene"><Stage/></div>
+    <Controls/>
   </main>
+}
+
+view Score() {
+  <dl class="score">
+    <div><dt>"Hits"</dt><dd>{session.show.score.clean.with_commas()}</dd></div>
+    <div><dt>"Clicks"</dt><dd>{session.show.score.clicks.with_commas()}</dd></div>
+  </dl>
 }

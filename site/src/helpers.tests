@@ -1,3 +1,4 @@
+import test_tabs { BrowserTab, open_tab, wait }
 import ./audio/speaker { Sound, Speaker }
 
 pub data SilentSpeaker {}
@@ -10,3 +11,18 @@ pub SilentSpeaker is Speaker {
 
 // Every sound that a press has made so far.
 pub fn heard() -> List<Sound> { Speaker.play.calls.map(call => call.args.sound) }
+
+pub fn start_song() -> BrowserTab {
+  tab = open_tab("/")
+  tab.set_frame_rate(4)
+  tab.click("Start the song")
+  tab
+}
+
+// Each key gets half a second, which is time enough for any hand.
+pub fn play_slowly(tab: BrowserTab, keys: Str) {
+  for key in keys.chars {
+    tab.press("{key}")
+    wait(500ms)
+  }
+}

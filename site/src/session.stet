@@ -4,6 +4,7 @@ import ./rules/arm { Arm, Millis, Press }
 import ./rules/drummer { Drummer, Outcome }
 import ./rules/kit { Drum }
 import ./rules/show { Show }
+import ./rules/song { step_ms }
 
 // Nothing in the picture moves for longer than this after whatever set it off.
 const settle_ms = 900
@@ -12,6 +13,10 @@ const settle_ms = 900
 pub data Stroke { key id: Int, press: Press, outcome: Outcome, hand_was: Arm? }
 
 pub var show = Show()
+pub var is_paused = false
+var songs_started = 0
+
+pub live is_playing = @show.phase is :song(_) and not @is_paused
 
 // The time that the picture shows, and the presses whose effects can still be seen then.
 pub var now: Millis = 0
@@ -45,6 +50,40 @@ fn make_sound(drummer: Drummer, played: Press) {
     :clean(_) => :hit(played.drum)
     :glancing(_) => :click(played.drum)
   })
+}
+
+pub fn start() {
+  @show.start()
+  @is_paused = false
+  @songs_started += 1
+}
+
+pub fn play_or_pause() {
+  if @show.phase is :song(_) { @is_paused = not @is_paused } else { start() }
+}
+
+task keep_time {
+  run while @is_playing
+  restart on @songs_started
+
+  read_clock()
+  var due = Int(@now)
+  while @is_playing {
+    // Each step is timed from when the last was due, so lateness doesn't add up. But after a stall
+    // the song carries on from where it was, and doesn't rush to catch up.
+    due = (if Int(@now) - due < step_ms { due } else { Int(@now) }) + step_ms
+    animate()
+    await sleep(Duration.from_ms(due - @now))
+    read_clock()
+    @show.advance()
+  }
+}
+
+task pause_when_hidden {
+  run while @is_playing
+
+  while Window.is_visible() { await Window.wait_for(["visibilitychange"]) }
+  @is_paused = true
 }
 
 fn read_clock() {

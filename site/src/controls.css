@@ -1,0 +1,42 @@
+footer {
+  display: grid;
+  grid-template-columns: minmax(0, 1fr) auto;
+  align-items: center;
+  gap: 0.4rem 1.5rem;
+  padding: 0.6rem 1.5rem 0.8rem;
+}
+
+/* The caption keeps one height, so that the drums don't move under a finger as its words change. */
+.caption { display: grid; align-content: center; height: 3.6rem; }
+h2 { margin: 0; color: var(--gold); font-size: 1.35rem; font-weight: 800; line-height: 1.25; }
+p { margin: 0; color: var(--lilac); line-height: 1.25; }
+
+.buttons { display: flex; align-items: center; gap: 0.6rem; }
+button { min-height: 2.75rem; font-weight: 700; white-space: nowrap; }
+#play { min-width: 14rem; background: var(--gold); color: var(--ink); }
+kbd { border: 0; background: #1b0e3022; color: inherit; }
+
+.timeline { grid-column: 1 / -1; display: flex; align-items: center; gap: 0.3rem; }
+
+/* The paler stretch of each pass is its chorus. */
+.pass {
+  flex: 1;
+  overflow: hidden;
+  border-radius: 1rem;
+  background: linear-gradient(90deg, #35235c 50%, #5b3f97 50% 90%, #35235c 90%);
+}
+
+.pass div { height: 0.5rem; background: var(--gold); }
+
+.timeline span {
+  width: 1.4rem;
+  border-radius: 50%;
+  background: #35235c;
+  color: var(--lilac);
+  font-size: 0.8rem;
+  font-weight: 800;
+  line-height: 1.4rem;
+  text-align: center;
+}
+
+.timeline .grown { color: var(--ink); }

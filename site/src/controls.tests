@@ -1,0 +1,90 @@
+import test_tabs { BrowserTab, css, open_tab, wait }
+import ./audio/speaker { Speaker }
+import ./helpers { SilentSpeaker, heard, play_slowly, start_song }
+
+with test_tabs, Speaker = SilentSpeaker {}
+
+fn caption_of(tab: BrowserTab) -> List<Text> { tab.texts(css(".caption > *")) }
+fn score_of(tab: BrowserTab) -> List<Text> { tab.texts(css(".score div")) }
+
+test "the chorus's misses are studied, and the new arm can play what was missed" {
+  tab = start_song()
+  expect caption_of(tab)[0] == "One, two, three, four…"
+  wait(2100ms)
+  expect caption_of(tab)
+    == ["Verse 1", "No misses yet. Be greedy: go wider, faster, or several at once."]
+  wait(8s)
+  play_slowly(tab, "qaqpfjpf")
+  expect caption_of(tab)
+    == ["Chorus 1", "An arm at the left ribs would have rescued 3 of 5 misses."]
+  expect score_of(tab) == ["Hits 3", "Clicks 5"]
+  wait(4s)
+  expect caption_of(tab)[0] == "Studying 5 misses…" and tab.count(css(".arm")) == 2
+  wait(2s)
+  expect caption_of(tab)
+    == ["One more arm, at the left ribs!", "It would have rescued 3 of 5 misses."]
+  expect tab.count(css("#arm-left_ribs")) == 1 and tab.texts(css("#arm-count")) == ["3"]
+  expect tab.texts(css(".timeline .grown")) == ["3"]
+  expect tab.texts(css(".too-far .letter")).join("") == "TYP;"
+  tab.press("q")
+  expect heard().last() == :hit(:gong)
+}
+
+test "the warm-up's misses are forgotten, and an arm grows even with none" {
+  tab = open_tab("/")
+  tab.set_frame_rate(4)
+  play_slowly(tab, "ppp")
+  tab.press("space")
+  wait(20_100ms)
+  expect score_of(tab) == ["Hits 0", "Clicks 0"] and tab.count(css(".arm")) == 3
+  expect caption_of(tab)[1].starts_with("There were no misses to rescue")
+}
+
+test "Space pauses the song, and resumes it where it was" {
+  tab = start_song()
+  wait(5010ms)
+  tab.press("space")
+  wait(1m)
+  expect caption_of(tab)[0] == "Paused"
+  expect tab.attribute(css(".pass:first-child div"), "style") == "width: 25%;"
+  play_slowly(tab, "q")
+  expect score_of(tab) == ["Hits 0", "Clicks 1"]
+  tab.press("space")
+  wait(4900ms)
+  expect caption_of(tab)[0] == "Verse 1"
+  wait(200ms)
+  expect caption_of(tab)[0] == "Chorus 1"
+}
+
+test "leaving the tab pauses the song" {
+  tab = start_song()
+  tab.hide()
+  wait(1m)
+  tab.show()
+  expect tab.is_visible("Resume") and tab.count(css(".arm")) == 2
+}
+
+test "starting over takes the new arms away, and Space then pauses" {
+  tab = start_song()
+  play_slowly(tab, "qf")
+  wait(21s)
+  tab.click("Pause")
+  tab.click("Start over")
+  expect tab.count(css(".arm")) == 2 and score_of(tab) == ["Hits 0", "Clicks 0"]
+  wait(3s)
+  expect caption_of(tab)[0] == "Verse 1"
+  tab.press("space")
+  expect caption_of(tab)[0] == "Paused"
+}
+
+test "the song ends with eight arms, which can still be played" {
+  tab = start_song()
+  wait(139s)
+  expect caption_of(tab) == ["Big finish!", "All eight arms are flying. Hit everything!"]
+  wait(1m)
+  expect caption_of(tab)[0] == "Encore!" and tab.count(css(".arm")) == 8
+  play_slowly(tab, "qt;")
+  expect heard() == [:hit(:gong), :hit(:splash), :hit(:timbale)]
+  tab.click("Play again")
+  expect tab.count(css(".arm")) == 2
+}
