@@ -2,6 +2,8 @@ main {
   display: grid;
   grid-template: minmax(0, 1fr) auto / minmax(0, 1fr);
   height: 100dvh;
+  background: var(--ink);
+  color: var(--cream);
 }
 
 .scene { grid-area: 1 / 1; }

@@ -38,6 +38,6 @@ view Page() {
 view Score() {
   <dl class="score">
     <div><dt>"Hits"</dt><dd>{session.show.score.clean.with_commas()}</dd></div>
-    <div><dt>"Clicks"</dt><dd>{session.show.score.clicks.with_commas()}</dd></div>
+    <div><dt>"Misses"</dt><dd>{session.show.score.clicks.with_commas()}</dd></div>
   </dl>
 }

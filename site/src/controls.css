@@ -12,7 +12,8 @@ h2 { margin: 0; color: var(--gold); font-size: 1.35rem; font-weight: 800; line-h
 p { margin: 0; color: var(--lilac); line-height: 1.25; }
 
 .buttons { display: flex; align-items: center; gap: 0.6rem; }
-button { min-height: 2.75rem; font-weight: 700; white-space: nowrap; }
+button { min-height: 2.75rem; background: #35235c; font-weight: 700; white-space: nowrap; }
+button:hover { filter: brightness(1.15); }
 #play { min-width: 14rem; background: var(--gold); color: var(--ink); }
 kbd { border: 0; background: #1b0e3022; color: inherit; }
 

@@ -17,7 +17,7 @@ test "the chorus's misses are studied, and the new arm can play what was missed"
   play_slowly(tab, "qaqpfjpf")
   expect caption_of(tab)
     == ["Chorus 1", "An arm at the left ribs would have rescued 3 of 5 misses."]
-  expect score_of(tab) == ["Hits 3", "Clicks 5"]
+  expect score_of(tab) == ["Hits 3", "Misses 5"]
   wait(4s)
   expect caption_of(tab)[0] == "Studying 5 misses…" and tab.count(css(".arm")) == 2
   wait(2s)
@@ -36,7 +36,7 @@ test "the warm-up's misses are forgotten, and an arm grows even with none" {
   play_slowly(tab, "ppp")
   tab.press("space")
   wait(20_100ms)
-  expect score_of(tab) == ["Hits 0", "Clicks 0"] and tab.count(css(".arm")) == 3
+  expect score_of(tab) == ["Hits 0", "Misses 0"] and tab.count(css(".arm")) == 3
   expect caption_of(tab)[1].starts_with("There were no misses to rescue")
 }
 
@@ -48,7 +48,7 @@ test "Space pauses the song, and resumes it where it was" {
   expect caption_of(tab)[0] == "Paused"
   expect tab.attribute(css(".pass:first-child div"), "style") == "width: 25%;"
   play_slowly(tab, "q")
-  expect score_of(tab) == ["Hits 0", "Clicks 1"]
+  expect score_of(tab) == ["Hits 0", "Misses 1"]
   tab.press("space")
   wait(4900ms)
   expect caption_of(tab)[0] == "Verse 1"
@@ -70,7 +70,7 @@ test "starting over takes the new arms away, and Space then pauses" {
   wait(21s)
   tab.click("Pause")
   tab.click("Start over")
-  expect tab.count(css(".arm")) == 2 and score_of(tab) == ["Hits 0", "Clicks 0"]
+  expect tab.count(css(".arm")) == 2 and score_of(tab) == ["Hits 0", "Misses 0"]
   wait(3s)
   expect caption_of(tab)[0] == "Verse 1"
   tab.press("space")

@@ -17,11 +17,15 @@ pub var is_paused = false
 var songs_started = 0
 
 pub live is_playing = @show.phase is :song(_) and not @is_paused
+pub live section = @show.position().map(position => position.section())
 
 // The time that the picture shows, and the presses whose effects can still be seen then.
 pub var now: Millis = 0
 pub var strokes: List<Stroke> = []
 var stroke_count = 0
+
+// When the latest arm grew.
+pub var grown_at: Millis = 0
 
 pub fn age(stroke: Stroke) -> Int { Int(@now) - stroke.press.time }
 
@@ -75,8 +79,14 @@ task keep_time {
     animate()
     await sleep(Duration.from_ms(due - @now))
     read_clock()
-    @show.advance()
+    advance()
   }
+}
+
+fn advance() {
+  arms_grown = @show.growths.size
+  @show.advance()
+  if @show.growths.size > arms_grown { @grown_at = @now }
 }
 
 task pause_when_hidden {

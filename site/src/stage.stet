@@ -5,16 +5,25 @@ import ./picture/limbs { Limb, sleeve_color }
 import ./picture/pieces { Piece }
 import ./picture/pose { Pose }
 import ./picture/scenery { Scenery }
+import ./picture/sprouts { Bud, Candidate, Fanfare, MissCount, sprouting }
 import ./picture/timing { ease }
 import ./picture/vector { Vector }
+import ./rules/drummer { most_arms }
 import ./rules/kit { Drum }
 import ./session { Stroke }
 
-live drummer = session.show.round.drummer
+live round = session.show.round
+live drummer = @round.drummer
+live newest_socket = session.show.growths.last()?.socket
+live newest_age = Int(session.now) - session.grown_at
 
 pub view Stage() {
   <svg id="stage" viewBox="-560 -370 1120 675" role="group" aria-label="The drum kit">
-    <Scenery/>
+    <Scenery is_chorus={session.section == :chorus}/>
+    if session.section == :new_arm and @newest_socket is some(socket) {
+      <Fanfare socket={socket} age={@newest_age}/>
+    }
+    if session.section is some(section) and section != :study { <Buds/> }
     <Body/>
     <Badge arms={@drummer.arms.size}/>
     for drum in Drum.all {
@@ -26,13 +35,48 @@ pub view Stage() {
       />
     }
     <g class="in-front">
-      for arm in @drummer.arms key arm.socket {
-        <Limb socket={arm.socket} pose={Pose(arm, session.now)}/>
-      }
+      if session.section is not none { <MissCounts/> }
+      <Arms/>
+      if session.section == :study { <Candidates/> }
       <Face/>
       for stroke in session.strokes { <Mark stroke={stroke}/> }
     </g>
   </svg>
+}
+
+view Arms() {
+  for arm in @drummer.arms key arm.socket {
+    // An arm that's called on while it's still growing is full size at once.
+    is_growing = arm.socket == @newest_socket and arm.last is none
+    <g transform={if is_growing { sprouting(arm.socket, @newest_age) } else { none }}>
+      <Limb socket={arm.socket} pose={Pose(arm, session.now)}/>
+    </g>
+  }
+}
+
+view Buds() {
+  for study in @round.understudies {
+    if study.rescued > 0 { <Bud socket={study.socket} rescued={study.rescued}/> }
+  }
+}
+
+view Candidates() {
+  live favorite = @round.favorite()?.socket
+
+  for study in @round.understudies {
+    <Candidate
+      socket={study.socket}
+      rescued={study.rescued}
+      is_favorite={study.socket == @favorite}
+    />
+  }
+}
+
+view MissCounts() {
+  for drum in Drum.all {
+    count = @round.missed.count(missed => missed == drum)
+    if count > 0 { <MissCount drum={drum} count={count}/> }
+  }
 }
 
 fn rung_for(drum: Drum) -> Int? {
@@ -74,5 +118,15 @@ view Face() {
 fn mood() -> Mood {
   has_missed =
     session.strokes.any(stroke => stroke.outcome is :glancing(_) and session.age(stroke) < 300)
-  if has_missed { :wincing } else if session.strokes.size >= 3 { :rocking } else { :calm }
+  if has_missed {
+    :wincing
+  } else if @drummer.arms.size == most_arms {
+    :cool
+  } else if session.section == :new_arm {
+    :amazed
+  } else if session.strokes.size >= 3 {
+    :rocking
+  } else {
+    :calm
+  }
 }

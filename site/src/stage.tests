@@ -1,6 +1,6 @@
 import test_tabs { BrowserTab, css, open_tab, wait }
 import ./audio/speaker { Speaker }
-import ./helpers { SilentSpeaker, heard }
+import ./helpers { SilentSpeaker, heard, play_slowly, start_song }
 
 with test_tabs, Speaker = SilentSpeaker {}
 
@@ -60,4 +60,32 @@ test "each click says why it happened" {
   expect tab.texts(css(".glance")) == ["Too far!", "Hands full!", "Too quick!"]
   wait(1s)
   expect tab.count(css(".glance")) == 0
+}
+
+test "the stage counts each drum's misses, and what each socket would have rescued" {
+  tab = start_song()
+  play_slowly(tab, "ttqfa;")
+  expect tab.count(css(".missed")) == 4 and tab.texts(css("#missed-splash")) == ["2"]
+  expect tab.count(css(".bud")) == 7 and tab.count(css("#bud-left_neck")) == 1
+  expect tab.count(css(".candidate")) == 0
+
+  // The order is ribs, neck, waist, back and hip, with the left of each before the right.
+  wait(16s)
+  expect tab.texts(css(".candidate")).join(" ") == "2 1 2 2 2 1 3 0 0 0"
+  expect tab.attribute(css(".favorite"), "id") == "candidate-left_back"
+
+  wait(2s)
+  expect tab.count(css("#arm-left_back")) == 1 and tab.count(css(".mood-amazed")) == 1
+  expect tab.attribute(css(".fanfare"), "transform") == "translate(-250.0 -160.0)"
+  expect tab.count(css(".missed, .bud, .candidate")) == 0
+}
+
+test "a miss during the study still counts, and an arm can play the moment that it's grown" {
+  tab = start_song()
+  wait(19_510ms)
+  play_slowly(tab, ";")
+  tab.press(";")
+  expect heard() == [:click(:timbale), :hit(:timbale)]
+  expect stick_tip(tab, "right_ribs") == "490.0 75.0"
+  expect tab.count(css("[transform] > .arm")) == 0
 }

@@ -11,6 +11,7 @@
 .white, .shoe { fill: #fff; }
 .ink { fill: var(--ink); }
 .line { fill: none; stroke-width: 5; }
+.shine { stroke: #fff; }
 .tongue { fill: var(--pink); }
 .sweat { fill: #9fe4ff; }
 

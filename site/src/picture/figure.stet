@@ -1,7 +1,7 @@
 // The drummer, apart from the arms.
 import ./vector { Vector }
 
-pub type Mood = calm | rocking | wincing
+pub type Mood = calm | rocking | wincing | amazed | cool
 
 pub view Body() {
   <path class="stool-legs" d="M 0 100 V 170 l -36 40 m 36 -40 l 36 40"/>
@@ -52,6 +52,9 @@ view Eyes(mood: Mood, gaze: Vector) {
   if mood == :wincing {
     <path class="line" d="M -38 -18 l 24 11 l -24 11 M 38 -18 l -24 11 l 24 11"/>
     <path class="sweat" d="M 76 -50 q 16 24 0 26 q -16 -2 0 -26"/>
+  } else if mood == :cool {
+    <path class="ink" d="M -56 -22 H 56 L 48 2 Q 28 18 9 2 L 0 -13 L -9 2 Q -28 18 -48 2 Z"/>
+    <path class="shine" d="M -38 -2 l 10 -12 M 19 -2 l 10 -12"/>
   } else {
     <g class="eyes">
       for x in [-22, 22] {
@@ -68,7 +71,8 @@ view Mouth(mood: Mood) {
       <path class="white" d="M 3 36 l 1 11 l 13 -3 l -1 -12"/>
       <path class="line" d="M -28 25 Q 0 47 28 25"/>
     }
-    :rocking => {
+    :amazed => <ellipse class="ink" cy="36" rx="11" ry="15"/>
+    :rocking | :cool => {
       <path class="ink" d="M -32 21 Q 0 27 32 21 Q 28 52 0 52 Q -28 52 -32 21"/>
       <path class="white" d="M -26 22 Q 0 27 26 22 L 22 32 Q 0 36 -22 32 Z"/>
       <path class="tongue" d="M -13 43 Q 0 36 13 43 V 54 a 13 13 0 0 1 -26 0 Z"/>

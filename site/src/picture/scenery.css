@@ -1,4 +1,5 @@
-.wall { fill: #38206b; stroke: none; }
+.wall { fill: #38206b; stroke: none; transition: fill 0.4s; }
+.chorus { fill: #701f66; }
 .rays { fill: #fff; fill-opacity: 0.05; stroke: none; }
 .glow { fill: #ffb9e6; fill-opacity: 0.08; stroke: none; }
 .floor { fill: #241340; }

@@ -2,8 +2,8 @@
 // they fill a window of any shape.
 import ../rules/kit { Drum }
 
-pub view Scenery() {
-  <rect class="wall" x="-3000" y="-3000" width="6000" height="6000"/>
+pub view Scenery(is_chorus: Bool) {
+  <rect class="wall" class.chorus={is_chorus} x="-3000" y="-3000" width="6000" height="6000"/>
   <g class="rays">
     for angle in 0..360 by 20 {
       <path d="M 0 0 L 3000 -262 v 524 Z" transform="rotate({angle})"/>

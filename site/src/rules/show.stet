@@ -3,7 +3,7 @@ import ./arm { Press }
 import ./drummer { Drummer, Outcome, has_room_to_grow }
 import ./round { Round }
 import ./sockets { Socket }
-import ./song { Step, steps_per_pass, total_steps }
+import ./song { Position, Step, steps_per_pass, total_steps }
 
 // The kit can be played in any phase, but only what's played during the song is counted.
 pub type Phase = warm_up | song(Step) | encore
@@ -34,6 +34,10 @@ pub fn Show.new() -> Show { Show { phase: :warm_up, round: Round(Drummer()) } }
 pub fn Show.start(edit self) {
   drummer = @round.drummer.without_grown_arms()
   self = Show { phase: :song(0), round: Round(drummer), two_armed: drummer }
+}
+
+pub fn Show.position(self) -> Position? {
+  if @phase is :song(step) { song.position(step) } else { none }
 }
 
 pub fn Show.play(edit self, press: Press) -> Outcome {
