@@ -16,6 +16,15 @@ pub view Controls() {
       <p>{@caption.detail}</p>
     </div>
     <div class="buttons">
+      <label>
+        <input
+          type="checkbox"
+          role="switch"
+          checked={session.has_band}
+          on.change={switch_band(checked)}
+        />
+        "Band"
+      </label>
       if session.show.phase is :song(_) {
         <button on.click={start_over()}><Icon name={icons.rotate_ccw}/>"Start over"</button>
       }
@@ -41,7 +50,12 @@ fn play_label() -> Str {
   }
 }
 
-// The focus moves on, so that Space does what its label says and doesn't press this button again.
+// These move the focus on, so that Space does what its label says and doesn't repeat the click.
+fn switch_band(is_on: Bool) {
+  session.set_band(is_on)
+  Window.focus("play")
+}
+
 fn start_over() {
   session.start()
   Window.focus("play")

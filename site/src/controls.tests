@@ -88,3 +88,27 @@ test "the song ends with eight arms, which can still be played" {
   tab.click("Play again")
   expect tab.count(css(".arm")) == 2
 }
+
+fn band_pitches() -> List<Int> { Speaker.accompany.calls.map(call => call.args.note.pitch) }
+
+test "the band counts in and plays a step ahead, but never touches a drum" {
+  _ = start_song()
+  wait(1900ms)
+  expect band_pitches() == [83, 76, 76, 76, 40]
+  expect Speaker.accompany.calls.map(call => call.args.delay_ms) == [0, 125, 125, 125, 125]
+  wait(30s)
+  expect heard().is_empty()
+}
+
+test "the band is quiet while it's switched off or paused" {
+  tab = start_song()
+  tab.click("Band")
+  wait(21s)
+  expect band_pitches() == [83] and tab.count(css(".arm")) == 3
+  tab.click("Band")
+  wait(1s)
+  tab.press("space")
+  played = band_pitches().size
+  wait(5s)
+  expect played > 1 and band_pitches().size == played and tab.is_checked("Band")
+}

@@ -1,4 +1,5 @@
 import test_tabs { BrowserTab, open_tab, wait }
+import ./audio/band { Note }
 import ./audio/speaker { Sound, Speaker }
 
 pub data SilentSpeaker {}
@@ -7,6 +8,7 @@ pub SilentSpeaker is Speaker {
   fn prepare(self) {}
   fn wake(self) {}
   fn play(self, _sound: Sound) {}
+  fn accompany(self, _note: Note, _delay_ms: Int) {}
 }
 
 // Every sound that a press has made so far.

@@ -1,10 +1,11 @@
 // What's happening on the stage, and the ways to change it.
+import ./audio/band
 import ./audio/speaker { Sound, Speaker }
 import ./rules/arm { Arm, Millis, Press }
 import ./rules/drummer { Drummer, Outcome }
 import ./rules/kit { Drum }
 import ./rules/show { Show }
-import ./rules/song { step_ms }
+import ./rules/song { Step, step_ms }
 
 // Nothing in the picture moves for longer than this after whatever set it off.
 const settle_ms = 900
@@ -14,6 +15,7 @@ pub data Stroke { key id: Int, press: Press, outcome: Outcome, hand_was: Arm? }
 
 pub var show = Show()
 pub var is_paused = false
+pub var has_band = true
 var songs_started = 0
 
 pub live is_playing = @show.phase is :song(_) and not @is_paused
@@ -57,30 +59,44 @@ fn make_sound(drummer: Drummer, played: Press) {
 }
 
 pub fn start() {
+  Speaker.wake()
   @show.start()
   @is_paused = false
   @songs_started += 1
 }
 
 pub fn play_or_pause() {
+  Speaker.wake()
   if @show.phase is :song(_) { @is_paused = not @is_paused } else { start() }
 }
+
+pub fn set_band(is_on: Bool) { @has_band = is_on }
 
 task keep_time {
   run while @is_playing
   restart on @songs_started
 
   read_clock()
+  cue_band(0, 0)
   var due = Int(@now)
   while @is_playing {
     // Each step is timed from when the last was due, so lateness doesn't add up. But after a stall
     // the song carries on from where it was, and doesn't rush to catch up.
     due = (if Int(@now) - due < step_ms { due } else { Int(@now) }) + step_ms
+    cue_band(1, due - @now)
     animate()
     await sleep(Duration.from_ms(due - @now))
     read_clock()
     advance()
   }
+}
+
+// The band is given its notes a step ahead, so that a busy page can't make it stumble.
+fn cue_band(steps_ahead: Int, delay_ms: Int) {
+  if not @has_band { return }
+  :song(current) = @show.phase else return
+  step = Step.of(current + steps_ahead) else return
+  for note in band.notes_at(song.position(step)) { Speaker.accompany(note, delay_ms) }
 }
 
 fn advance() {

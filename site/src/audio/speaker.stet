@@ -1,6 +1,7 @@
 // The page's only way to make a sound. It's a port so that claims can count the sounds, and tests
 // can listen to them.
 import ../rules/kit { Drum }
+import ./band { Note }
 
 // A click names its drum so that it comes from the right side of the stage.
 pub type Sound = hit(Drum) | click(Drum)
@@ -14,4 +15,7 @@ pub port Speaker {
 
   // Starts the sound at once.
   play(sound: Sound)
+
+  // Has the band play a note after a delay.
+  accompany(note: Note, delay_ms: Int)
 }

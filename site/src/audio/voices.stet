@@ -1,5 +1,6 @@
-// The recipe for each sound that a press can make.
+// The recipe for each sound.
 import ../rules/kit { Drum }
+import ./band { Instrument }
 import ./synth { Layer, layer, render }
 
 pub fn click() -> List<F32> {
@@ -29,6 +30,23 @@ pub fn hit(drum: Drum) -> List<F32> {
     :conga => render(conga(), 0.6)
     :timbale => render(timbale(), 0.6)
   }
+}
+
+pub fn note(instrument: Instrument) -> List<F32> {
+  hz = 440.0 * (F64(instrument.home - 69) / 12.0).exp2()
+  match instrument {
+    :bass => render(string(hz, 0.6, [1.2, 0.9, 0.6, 0.4, 0.3, 0.2]), 0.34)
+    :keys => render(string(hz, 0.7, [0.7, 0.4, 0.15, 0.2]), 0.09)
+    :lead => render(string(hz, 1.0, [1.2, 0.2, 0.4]), 0.14)
+  }
+}
+
+// A plucked string, whose higher harmonics fade sooner.
+fn string(hz: F64, seconds: F64, gains: [F64]) -> List<Layer> {
+  List.filled_by(gains.size, index => {
+    harmonic = F64(index + 1)
+    layer(:tone(hz * harmonic, 0), gains[index], seconds / harmonic.sqrt(), attack: 0.005)
+  })
 }
 
 fn kick() -> List<Layer> {

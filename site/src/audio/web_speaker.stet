@@ -1,14 +1,17 @@
 // Plays the synthesized sounds through the browser's Web Audio.
 import browser
 import ../rules/kit { Drum }
+import ./band { Instrument, Note }
 import ./speaker { Sound, Speaker }
 import ./synth
 import ./voices
 
+type Voice = drum(Drum) | click | band(Instrument)
+
 data Output { context: AudioContext, input: GainNode }
 
 var output: Output? = none
-var buffers = Map<Sound, AudioBuffer>()
+var buffers = Map<Voice, AudioBuffer>()
 
 pub data WebSpeaker {}
 
@@ -16,22 +19,33 @@ pub WebSpeaker is Speaker {
   fn prepare(self) { tune_up() }
   fn wake(self) { switch_on() }
   fn play(self, sound: Sound) { start(sound) }
+  fn accompany(self, note: Note, delay_ms: Int) { schedule(note, delay_ms) }
 }
 
 fn start(sound: Sound) {
   switch_on()
   Output { context, input } = @output else return
-  source = AudioBufferSourceNode(context, buffer: buffer_for(sound))
-  panner = StereoPannerNode(context, pan: pan(sound))
+  (voice, drum) = match sound {
+    :hit(struck) => (Voice.drum(struck), struck)
+    :click(missed) => (Voice.click, missed)
+  }
+
+  source = AudioBufferSourceNode(context, buffer: buffer_for(voice))
+  panner = StereoPannerNode(context, pan: F64(drum.place.x) / 1100.0)
   source.connect(panner)
   panner.connect(input)
   source.start()
 }
 
-fn pan(sound: Sound) -> F64 {
-  match sound {
-    :hit(drum) | :click(drum) => F64(drum.place.x) / 1100.0
-  }
+fn schedule(note: Note, delay_ms: Int) {
+  Output { context, input } = @output else return
+
+  // A context that's suspended would save up the notes, and play them all together.
+  if context.state != :running and delay_ms > 0 { return }
+  cents = (note.pitch - note.instrument.home) * 100
+  source = AudioBufferSourceNode(context, buffer: buffer_for(:band(note.instrument)), detune: cents)
+  source.connect(input)
+  source.start(context.current_time + F64(delay_ms) / 1000.0)
 }
 
 action switch_on() {
@@ -65,14 +79,15 @@ fn echo(seconds: F64) -> List<F32> {
   synth.render([synth.layer(:noise(1400, 0.4), 1, seconds, attack: 0.015)], 1.0)
 }
 
-fn buffer_for(sound: Sound) -> AudioBuffer {
-  if @buffers.get(sound) is some(buffer) { return buffer }
-  samples = match sound {
-    :hit(drum) => voices.hit(drum)
-    :click(_) => voices.click()
+fn buffer_for(voice: Voice) -> AudioBuffer {
+  if @buffers.get(voice) is some(buffer) { return buffer }
+  samples = match voice {
+    :drum(drum) => voices.hit(drum)
+    :click => voices.click()
+    :band(instrument) => voices.note(instrument)
   }
 
-  @buffers.get_or_insert(sound, to_buffer([samples]))
+  @buffers.get_or_insert(voice, to_buffer([samples]))
 }
 
 fn to_buffer(channels: [List<F32>]) -> AudioBuffer {
@@ -85,13 +100,14 @@ fn to_buffer(channels: [List<F32>]) -> AudioBuffer {
   buffer
 }
 
-// This pauses between drums so that the page stays responsive.
+// This pauses between voices so that the page stays responsive.
 action tune_up() {
   skip if running
 
   if not window.supports("AudioBuffer") { return }
-  for drum in Drum.all.reversed() {
+  drums = Drum.all.map(drum => Voice.drum(drum))
+  for voice in drums + [Voice.click] + Instrument.all.map(instrument => Voice.band(instrument)) {
     await sleep(5ms)
-    _ = buffer_for(:hit(drum))
+    _ = buffer_for(voice)
   }
 }
