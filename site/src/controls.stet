@@ -26,7 +26,12 @@ pub view Controls() {
         "Band"
       </label>
       if session.show.phase is :song(_) {
-        <button on.click={start_over()}><Icon name={icons.rotate_ccw}/>"Start over"</button>
+        if session.is_demo {
+          <SideButton icon={icons.hand} label="Take over" on.press={session.take_over()}/>
+        }
+        <SideButton icon={icons.rotate_ccw} label="Start over" on.press={session.start()}/>
+      } else {
+        <SideButton icon={icons.eye} label="Watch a demo" on.press={session.start(as_demo: true)}/>
       }
       <button
         id="play"
@@ -56,9 +61,16 @@ fn switch_band(is_on: Bool) {
   Window.focus("play")
 }
 
-fn start_over() {
-  session.start()
-  Window.focus("play")
+view SideButton(icon: icons.Drawing, label: Str, on.press) {
+  <button
+    on.click={
+      on.press()
+      Window.focus("play")
+    }
+  >
+    <Icon name={icon}/>
+    {label}
+  </button>
 }
 
 // Each pass of the song is a bar, which ends at the number of the arm that it grows.

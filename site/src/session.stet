@@ -1,6 +1,7 @@
 // What's happening on the stage, and the ways to change it.
 import ./audio/band
 import ./audio/speaker { Sound, Speaker }
+import ./demo
 import ./rules/arm { Arm, Millis, Press }
 import ./rules/drummer { Drummer, Outcome }
 import ./rules/kit { Drum }
@@ -16,6 +17,7 @@ pub data Stroke { key id: Int, press: Press, outcome: Outcome, hand_was: Arm? }
 pub var show = Show()
 pub var is_paused = false
 pub var has_band = true
+pub var is_demo = false
 var songs_started = 0
 
 pub live is_playing = @show.phase is :song(_) and not @is_paused
@@ -58,12 +60,16 @@ fn make_sound(drummer: Drummer, played: Press) {
   })
 }
 
-pub fn start() {
+pub fn start(as_demo: Bool = false) {
   Speaker.wake()
   @show.start()
   @is_paused = false
+  @is_demo = as_demo
   @songs_started += 1
 }
+
+// The song goes on from where the demo had got to, with the arms that it's grown.
+pub fn take_over() { @is_demo = false }
 
 pub fn play_or_pause() {
   Speaker.wake()
@@ -103,6 +109,9 @@ fn advance() {
   arms_grown = @show.growths.size
   @show.advance()
   if @show.growths.size > arms_grown { @grown_at = @now }
+  if @is_demo and @show.position() is some(position) {
+    for drum in demo.drums_at(position) { press(drum) }
+  }
 }
 
 task pause_when_hidden {
