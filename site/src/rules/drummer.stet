@@ -7,6 +7,9 @@ import ./sockets { Socket }
 pub const first_arms = 2
 pub const most_arms = 8
 
+// Crossing another arm is as awkward as traveling this much further.
+const crossing_effort = 200
+
 // No arm is long enough; or each that's long enough is in the middle of a stroke; or those that are
 // free can't get there in time.
 pub type Excuse = too_far | hands_full | too_late
@@ -81,8 +84,7 @@ pub fn Drummer.after(self, press: Press) -> Drummer {
   Drummer { arms }
 }
 
-// Of the arms that can play the press, this finds the one that crosses the fewest others, and then
-// the one that needs the least effort.
+// Of the arms that can play the press, this finds the one for which it's least awkward.
 fn Drummer.choose(self, press: Press) -> Size? {
   claim (result is none) == every arm in @arms { not arm.can_play(press) }
   claim if result is some(index) { index < @arms.size and @arms[index].can_play(press) }
@@ -108,10 +110,10 @@ fn Drummer.choose(self, press: Press) -> Size? {
 }
 
 // The stretch never crosses the arm's own line, since the two share a root.
-fn Drummer.awkwardness(self, arm: Arm, press: Press) -> (Int, Int) {
+fn Drummer.awkwardness(self, arm: Arm, press: Press) -> Int {
   stretch = Line { from: arm.socket.root, to: press.drum.place }
   crossings = @arms.count(other => stretch.crosses(other.line(press.time)))
-  (crossings, arm.effort(press))
+  arm.effort(press) + Int(crossings) * crossing_effort
 }
 
 fn Drummer.excuse(self, press: Press) -> Excuse {

@@ -48,12 +48,13 @@ test "one hand keeps a slow beat, and two share a roll" {
     == [left, right, left, right]
 }
 
-test "a tired hand plays on, rather than have a fresh one cross it" {
-  tired = Arm { socket: :left_shoulder, last: Press { drum: :hi_hat, time: 0 }, strain: 600 }
+test "a tired hand plays on rather than have a fresh one cross it, until it's worn out" {
+  tired = Arm { socket: :left_shoulder, last: Press { drum: :hi_hat, time: 0 }, strain: 300 }
   fresh = Arm { socket: :right_shoulder }
   press = Press { drum: :high_tom, time: 200 }
   expect fresh.effort(press) < tired.effort(press)
   expect Drummer { arms: [tired, fresh] }.outcome(press) == left
+  expect Drummer { arms: [Arm { ..tired, strain: 600 }, fresh] }.outcome(press) == right
 }
 
 test "elbows cross when that's the only way to make the hit" {
