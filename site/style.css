@@ -5,6 +5,7 @@
 /* Each view's own styles are beside it in src/. */
 :root {
   --ink: #1b0e30;
+  --plum: #35235c;
   --cream: #fff4dc;
   --gold: #ffc93c;
   --pink: #ff7eb0;

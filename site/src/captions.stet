@@ -1,6 +1,6 @@
 // What the page says at each point of the show.
 import ./rules/round { Round }
-import ./rules/show { Growth, Show }
+import ./rules/show { Growth, Score, Show }
 import ./rules/song { Position }
 
 // The news of an arm stays up into the next verse, since one bar is too short to read it in.
@@ -20,10 +20,7 @@ pub fn caption(show: Show) -> Caption {
       detail: "Then start the song. After each chorus, an arm grows where it would have helped most.",
     }
     :song(step) => during_song(show, song.position(step))
-    :encore => Caption {
-      headline: "Encore!",
-      detail: "The band has gone home, but all eight arms are yours to play.",
-    }
+    :encore => Caption { headline: "Encore! Keep drumming", detail: verdict(show.score) }
   }
 }
 
@@ -60,6 +57,17 @@ fn news(growth: Growth) -> Caption {
   }
 
   Caption { headline: "One more arm, at the {growth.socket.label}!", detail }
+}
+
+fn verdict(score: Score) -> Text {
+  presses = score.clean + score.clicks
+  if presses == 0 {
+    return "The band played that one alone, but all eight arms are yours now."
+  }
+
+  with_two_arms = presses - score.clicks_with_two_arms
+  "{score.clean.with_commas()} of {presses.with_commas()} landed cleanly. "
+    + "Two arms alone would have landed {with_two_arms.with_commas()}."
 }
 
 fn misses(count: Int) -> Text { count.with_noun("miss", "misses") }

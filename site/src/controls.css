@@ -12,32 +12,7 @@ h2 { margin: 0; color: var(--gold); font-size: 1.35rem; font-weight: 800; line-h
 p { margin: 0; color: var(--lilac); line-height: 1.25; }
 
 .buttons { display: flex; align-items: center; gap: 0.6rem; }
-button { min-height: 2.75rem; background: #35235c; font-weight: 700; white-space: nowrap; }
+button { min-height: 2.75rem; background: var(--plum); font-weight: 700; white-space: nowrap; }
 button:hover { filter: brightness(1.15); }
 #play { min-width: 14rem; background: var(--gold); color: var(--ink); }
 kbd { border: 0; background: #1b0e3022; color: inherit; }
-
-.timeline { grid-column: 1 / -1; display: flex; align-items: center; gap: 0.3rem; }
-
-/* The paler stretch of each pass is its chorus. */
-.pass {
-  flex: 1;
-  overflow: hidden;
-  border-radius: 1rem;
-  background: linear-gradient(90deg, #35235c 50%, #5b3f97 50% 90%, #35235c 90%);
-}
-
-.pass div { height: 0.5rem; background: var(--gold); }
-
-.timeline span {
-  width: 1.4rem;
-  border-radius: 50%;
-  background: #35235c;
-  color: var(--lilac);
-  font-size: 0.8rem;
-  font-weight: 800;
-  line-height: 1.4rem;
-  text-align: center;
-}
-
-.timeline .grown { color: var(--ink); }

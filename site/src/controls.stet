@@ -1,16 +1,18 @@
 // The bar under the stage: how far the song has got, what's happening, and the buttons.
 import icons { Icon }
 import ./captions
-import ./picture/limbs { sleeve_color }
-import ./rules/drummer { first_arms }
-import ./rules/song
 import ./session
+import ./timeline { Credits, Timeline }
 
 pub view Controls() {
   live caption = if session.is_paused { captions.paused } else { captions.caption(session.show) }
 
   <footer>
-    <Timeline/>
+    match session.show.phase {
+      :warm_up => <Timeline steps_done={0} growths={[]}/>
+      :song(step) => <Timeline steps_done={step} growths={session.show.growths}/>
+      :encore => <Credits growths={session.show.growths}/>
+    }
     <div class="caption">
       <h2 aria-live="polite">{@caption.headline}</h2>
       <p>{@caption.detail}</p>
@@ -71,29 +73,4 @@ view SideButton(icon: icons.Drawing, label: Str, on.press) {
     <Icon name={icon}/>
     {label}
   </button>
-}
-
-// Each pass of the song is a bar, which ends at the number of the arm that it grows.
-view Timeline() {
-  live steps_done = match session.show.phase {
-    :warm_up => 0
-    :song(step) => Int(step)
-    :encore => song.total_steps
-  }
-
-  <div class="timeline" aria-hidden="true">
-    for pass in 0..song.passes {
-      done = (@steps_done - pass * song.steps_per_pass).clamp(0, song.steps_per_pass)
-      <div class="pass">
-        <div style.width="{F64(done * 100) / F64(song.steps_per_pass)}%"></div>
-      </div>
-      if session.show.growths.get(pass) is some(growth) {
-        <span class="grown" style.background-color={sleeve_color(growth.socket)}>
-          "{first_arms + pass + 1}"
-        </span>
-      } else if pass < song.passes - 1 {
-        <span>"{first_arms + pass + 1}"</span>
-      }
-    }
-  </div>
 }

@@ -82,7 +82,8 @@ test "the song ends with eight arms, which can still be played" {
   wait(139s)
   expect caption_of(tab) == ["Big finish!", "All eight arms are flying. Hit everything!"]
   wait(1m)
-  expect caption_of(tab)[0] == "Encore!" and tab.count(css(".arm")) == 8
+  expect caption_of(tab)[0] == "Encore! Keep drumming" and tab.count(css(".arm")) == 8
+  expect caption_of(tab)[1].starts_with("The band played that one alone")
   play_slowly(tab, "qt;")
   expect heard() == [:hit(:gong), :hit(:splash), :hit(:timbale)]
   tab.click("Play again")
@@ -139,4 +140,17 @@ test "starting over ends the demo" {
   tab.click("Start over")
   wait(3s)
   expect heard().is_empty()
+}
+
+test "the encore sums up the song, and what's played after it doesn't count" {
+  tab = start_song()
+  play_slowly(tab, "aa;f")
+  wait(20s)
+  play_slowly(tab, "aaay")
+  wait(2m)
+  play_slowly(tab, "ff")
+  expect caption_of(tab)[1] == "4 of 8 landed cleanly. Two arms alone would have landed 1."
+  credits = tab.texts(css(".credits li"))
+  expect credits[..2] == ["3 left ribs 2 of 3 rescued", "4 right back 1 of 1 rescued"]
+  expect credits.size == 6 and credits[2..].all(credit => credit.ends_with("no misses"))
 }
