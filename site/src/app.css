@@ -37,3 +37,11 @@ h1 span + span { color: var(--pink); font-size: 1.3em; }
 .score dt { color: var(--lilac); font-size: 0.9em; font-weight: 700; }
 .score dd { margin: 0; font-size: 2.2em; font-weight: 900; font-variant-numeric: tabular-nums; line-height: 1; }
 .score div + div dd { color: var(--pink); }
+
+.turn-hint { display: none; grid-area: 1 / 1; place-self: end center; margin: 0.8rem; color: var(--lilac); }
+
+@media (orientation: portrait) and (max-width: 600px) {
+  h1 { font-size: 5vh; }
+  header { padding: 1.2rem; }
+  .turn-hint { display: block; }
+}

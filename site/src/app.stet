@@ -31,6 +31,7 @@ view Page() {
       if session.show.phase != :warm_up { <Score/> }
     </header>
     <div class="scene"><Stage/></div>
+    <p class="turn-hint">"Turn sideways for bigger drums."</p>
     <Controls/>
   </main>
 }

@@ -55,3 +55,15 @@ test "each finger sounds as it lands, and not again as it slides or lifts" {
   tab.finger_up(finger: 2)
   expect heard().size == 2
 }
+
+test "the whole kit and the main button fit a phone, either way up, and a laptop" {
+  (width, height) = each((360, 700), (740, 360), (1280, 800))
+  tab = open_tab("/")
+  tab.resize(width, height)
+  tab.click("Watch a demo")
+  expect not tab.overflows_horizontally(css("html"))
+  for box in tab.bounding_boxes(css(".piece, #play")) {
+    expect box.x >= 0.0 and box.x + box.width <= F64(width)
+    expect box.y >= 0.0 and box.y + box.height <= F64(height)
+  }
+}

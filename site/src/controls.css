@@ -16,3 +16,30 @@ button { min-height: 2.75rem; background: var(--plum); font-weight: 700; white-s
 button:hover { filter: brightness(1.15); }
 #play { min-width: 14rem; background: var(--gold); color: var(--ink); }
 kbd { border: 0; background: #1b0e3022; color: inherit; }
+
+@media (pointer: coarse) {
+  kbd { display: none; }
+}
+
+@media (max-width: 1100px), (max-height: 500px) {
+  footer { gap: 0.1rem 0.8rem; padding: 0.3rem 0.8rem; font-size: 0.78rem; }
+  .caption { height: 3.2rem; }
+  h2 { font-size: 0.95rem; }
+  button { font-size: 0.8rem; }
+  #play { min-width: 8.5rem; }
+  kbd { display: none; }
+}
+
+@media (max-width: 900px) {
+  #play { min-width: 5.5rem; }
+  button :global(svg) { display: none; }
+}
+
+@media (orientation: portrait) {
+  footer { grid-template-columns: minmax(0, 1fr); padding: 0.8rem; font-size: 0.9rem; }
+  .caption { height: 5.5rem; }
+  h2 { font-size: 1.1rem; }
+  .buttons { flex-wrap: wrap; }
+  button { flex: 1; }
+  #play { flex-basis: 100%; }
+}

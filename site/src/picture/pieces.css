@@ -13,3 +13,8 @@
 @media (prefers-reduced-motion: reduce) {
   .instrument { transform: none; }
 }
+
+/* On a phone the names would be too small to read. */
+@media (max-width: 600px), (max-height: 500px) {
+  .name { display: none; }
+}
