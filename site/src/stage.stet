@@ -45,7 +45,8 @@ pub view Stage() {
 }
 
 view Arms() {
-  for arm in @drummer.arms key arm.socket {
+  // Each new arm grows in behind the others.
+  for arm in @drummer.arms.reversed() key arm.socket {
     // An arm that's called on while it's still growing is full size at once.
     is_growing = arm.socket == @newest_socket and arm.last is none
     <g transform={if is_growing { sprouting(arm.socket, @newest_age) } else { none }}>

@@ -22,7 +22,8 @@ pub view Burst(drum: Drum, color: Literal, age: Int) {
 fn rays(center: Vector, inner: F64, outer: F64) -> Text {
   var path = ""
   for ray in 0..10 {
-    heading = Vector.along(tau * F64(ray) / 10.0)
+    // No ray points straight down, where it would hide the drum's letter.
+    heading = Vector.along(tau * (F64(ray) + 0.5) / 10.0)
     path.add("M {(center + heading * inner).svg()} L {(center + heading * outer).svg()} ")
   }
 

@@ -13,12 +13,12 @@ const shortest_bone = 60.0
 pub data Pose { root: Vector, hand: Vector, bearing: F64 }
 
 table resting_hand(socket: Socket) -> (F64, F64) {
-  :left_neck or :right_neck         => (112, -182)
-  :left_back or :right_back         => (222, -98)
-  :left_shoulder or :right_shoulder => (160, -42)
+  :left_neck or :right_neck         => (114, -166)
+  :left_back or :right_back         => (250, -118)
+  :left_shoulder or :right_shoulder => (166, -36)
   :left_ribs or :right_ribs         => (272, -14)
-  :left_waist or :right_waist       => (240, 58)
-  :left_hip or :right_hip           => (160, 112)
+  :left_waist or :right_waist       => (250, 72)
+  :left_hip or :right_hip           => (170, 122)
 }
 
 pub fn Pose.resting(socket: Socket) -> Pose {
