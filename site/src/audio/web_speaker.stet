@@ -6,6 +6,11 @@ import ./speaker { Sound, Speaker }
 import ./synth
 import ./voices
 
+const volume = 0.55
+
+// The limiter's curve covers signals of up to this many times full scale.
+const headroom = 4.0
+
 type Voice = drum(Drum) | click | band(Instrument)
 
 data Output { context: AudioContext, input: GainNode }
@@ -51,7 +56,7 @@ fn schedule(note: Note, delay_ms: Int) {
 action switch_on() {
   restart if running
 
-  if @output is none and window.supports("AudioContext") { @output = open_output() }
+  open_output()
   context = @output?.context else return
   if context.state == :running { return }
 
@@ -59,20 +64,23 @@ action switch_on() {
   await context.resume() catch _ {}
 }
 
-// The room adds a little echo, and the limiter keeps eight arms from clipping.
-fn open_output() -> Output {
+// The room adds a little echo, and the limiter keeps eight arms from clipping. It's a curve and not
+// the browser's compressor, which delays every sound and muffles the first.
+fn open_output() {
+  if @output is not none or not window.supports("AudioContext") { return }
   context = AudioContext(latency_hint: :interactive, sample_rate: synth.sample_rate)
-  input = GainNode(context, gain: 0.6)
+  input = GainNode(context, gain: volume / headroom)
   room = ConvolverNode(context, buffer: to_buffer([echo(0.9), echo(0.93)]))
   room_level = GainNode(context, gain: 0.22)
-  limiter =
-    DynamicsCompressorNode(context, threshold: -8, knee: 6, ratio: 16, attack: 0.002, release: 0.12)
+  curve = List.filled_by(1025, index => F32((F64(index - 512) / 512.0 * headroom).tanh()))
+  limiter = WaveShaperNode(context)
+  limiter.curve = curve
   input.connect(limiter)
   input.connect(room)
   room.connect(room_level)
   room_level.connect(limiter)
   limiter.connect(context.destination)
-  Output { context, input }
+  @output = Output { context, input }
 }
 
 fn echo(seconds: F64) -> List<F32> {
@@ -104,7 +112,8 @@ fn to_buffer(channels: [List<F32>]) -> AudioBuffer {
 action tune_up() {
   skip if running
 
-  if not window.supports("AudioBuffer") { return }
+  open_output()
+  if @output is none { return }
   drums = Drum.all.map(drum => Voice.drum(drum))
   for voice in drums + [Voice.click] + Instrument.all.map(instrument => Voice.band(instrument)) {
     await sleep(5ms)
