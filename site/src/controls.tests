@@ -154,3 +154,12 @@ test "the encore sums up the song, and what's played after it doesn't count" {
   expect credits[..2] == ["3 left ribs 2 of 3 rescued", "4 right back 1 of 1 rescued"]
   expect credits.size == 6 and credits[2..].all(credit => credit.ends_with("no misses"))
 }
+
+test "Space starts the song after a drum has been clicked, and holding it doesn't pause" {
+  tab = open_tab("/")
+  tab.click(css("#drum-snare"))
+  tab.key_down("space")
+  tab.key_repeat("space")
+  tab.key_up("space")
+  expect tab.is_visible("Pause") and heard() == [:hit(:snare)]
+}

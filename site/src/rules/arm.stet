@@ -7,7 +7,7 @@ import ./sockets { Socket }
 pub type Millis = Size
 
 // A stroke occupies its hand for this long.
-pub const stroke_ms = 90
+const stroke_ms = 90
 
 // A hand stays over its last drum for this long, and is then back at its center. That's time enough
 // to get anywhere in its span, so going back never costs it a hit.
@@ -62,4 +62,21 @@ pub fn Arm.effort(self, press: Press) -> Int {
 pub fn Arm.after(self, press: Press) -> Arm {
   strain = min(Int(@strain_at(press.time)) + strain_per_stroke, most_strain)
   Arm { socket: @socket, last: press, strain }
+}
+
+// The claims about clicks all go through `is_free` and `can_reach`, and would hold if those refused
+// everything. So from the player's side: a hand that's had a rest makes any drum in its span.
+pub proof fn a_rested_hand_never_misses(arm: Arm, press: Press) {
+  require arm.socket.covers(press.drum)
+  require if arm.last is some(stroke) { press.time - stroke.time >= 700 }
+  claim arm.can_play(press)
+}
+
+// Nor would they notice a hand that jumped across the kit, or out of its span.
+pub proof fn a_hand_has_to_get_there(arm: Arm, press: Press) {
+  require arm.can_play(press)
+  claim arm.socket.center.distance(press.drum.place) <= 330
+  claim if arm.last is some(stroke) {
+    stroke.drum.place.distance(press.drum.place) <= 2 * (press.time - stroke.time)
+  }
 }

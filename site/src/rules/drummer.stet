@@ -26,7 +26,7 @@ pub fn Drummer.new() -> Drummer {
   Drummer { arms: [Arm { socket: :left_shoulder }, Arm { socket: :right_shoulder }] }
 }
 
-pub fn Drummer.has_arm(self, socket: Socket) -> Bool { @arms.any(arm => arm.socket == socket) }
+fn Drummer.has_arm(self, socket: Socket) -> Bool { @arms.any(arm => arm.socket == socket) }
 
 pub fn Drummer.covers(self, drum: Drum) -> Bool { @arms.any(arm => arm.socket.covers(drum)) }
 

@@ -41,6 +41,7 @@ pub fn Round.new(drummer: Drummer) -> Round {
 
 pub fn Round.play(edit self, press: Press) -> Outcome {
   claim result == (old @drummer).outcome(press) and @drummer == (old @drummer).after(press)
+  claim @opening == old @opening and @presses == old @presses + [press]
 
   outcome = @drummer.outcome(press)
   is_missed = outcome is :glancing(_)

@@ -32,6 +32,8 @@ pub fn Show.new() -> Show { Show { phase: :warm_up, round: Round(Drummer()) } }
 
 // Starts the song from the top. The first two hands remember their last strokes.
 pub fn Show.start(edit self) {
+  claim @round.drummer.arms == (old @round.drummer.arms)[..2]
+
   drummer = @round.drummer.without_grown_arms()
   self = Show { phase: :song(0), round: Round(drummer), two_armed: drummer }
 }
@@ -43,6 +45,7 @@ pub fn Show.position(self) -> Position? {
 pub fn Show.play(edit self, press: Press) -> Outcome {
   claim result == (old @round.drummer).outcome(press)
   claim @round.drummer == (old @round.drummer).after(press)
+  claim @round.opening == old @round.opening and @round.presses == old @round.presses + [press]
 
   outcome = @round.play(press)
   if @phase is not :song(_) { return outcome }
