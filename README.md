@@ -34,7 +34,7 @@ These are proved, for any presses at any times:
 - **No hand hits two drums at once.** Any two hits by one hand in a round are at least 90 ms apart. A hand still remembers its last stroke after an arm grows or the song starts over.
 - **A glancing click happens when no free hand can reach, and only then.** A hand never hits a drum that's outside its circle or that it had no time to get to, and after 700 ms of rest it can make any drum in its circle.
 - **The new arm takes an open socket that would have rescued the most misses.**
-- There are two arms to begin with, and one more for each chorus until there are eight. No two share a socket.
+- There are two arms to begin with, and one more after each pass of verse and chorus, until there are eight. No two share a socket.
 
 These are only tested:
 

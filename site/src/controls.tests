@@ -163,3 +163,18 @@ test "Space starts the song after a drum has been clicked, and holding it doesn'
   tab.key_up("space")
   expect tab.is_visible("Pause") and heard() == [:hit(:snare)]
 }
+
+test "starting over in the middle of the song counts in again at once" {
+  tab = start_song()
+  wait(3060ms)
+  tab.click("Start over")
+  expect band_pitches().last() == 83
+}
+
+test "the timeline fills one pass after another" {
+  tab = start_song()
+  wait(30_010ms)
+  widths =
+    [1, 2, 3].map(pass => tab.attribute(css(".pass:nth-of-type({pass}) div"), "style") else "")
+  expect widths == ["width: 100%;", "width: 50%;", "width: 0%;"]
+}

@@ -89,3 +89,12 @@ test "a miss during the study still counts, and an arm can play the moment that 
   expect stick_tip(tab, "right_ribs") == "490.0 75.0"
   expect tab.count(css("[transform] > .arm")) == 0
 }
+
+test "a new arm springs out from nothing to its full size" {
+  tab = start_song()
+  wait(20s)
+  expect tab.attribute(css("g:has(> #arm-left_ribs)"), "transform")
+    == "translate(-76.0 4.0) scale(0)"
+  wait(1s)
+  expect (tab.attribute(css("g:has(> #arm-left_ribs)"), "transform") else "").ends_with("scale(1)")
+}
