@@ -17,7 +17,7 @@ table resting_hand(socket: Socket) -> (F64, F64) {
   :left_back or :right_back         => (250, -118)
   :left_shoulder or :right_shoulder => (166, -36)
   :left_ribs or :right_ribs         => (272, -14)
-  :left_waist or :right_waist       => (250, 72)
+  :left_waist or :right_waist       => (250, 56)
   :left_hip or :right_hip           => (170, 122)
 }
 
