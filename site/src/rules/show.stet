@@ -33,6 +33,7 @@ pub fn Show.new() -> Show { Show { phase: :warm_up, round: Round(Drummer()) } }
 // Starts the song from the top. The first two hands remember their last strokes.
 pub fn Show.start(edit self) {
   claim @round.drummer.arms == (old @round.drummer.arms)[..2]
+  claim @phase is :song(0) and @round.presses.is_empty()
 
   drummer = @round.drummer.without_grown_arms()
   self = Show { phase: :song(0), round: Round(drummer), two_armed: drummer }
@@ -46,6 +47,7 @@ pub fn Show.play(edit self, press: Press) -> Outcome {
   claim result == (old @round.drummer).outcome(press)
   claim @round.drummer == (old @round.drummer).after(press)
   claim @round.opening == old @round.opening and @round.presses == old @round.presses + [press]
+  claim @phase == old @phase
 
   outcome = @round.play(press)
   if @phase is not :song(_) { return outcome }
@@ -59,6 +61,20 @@ pub fn Show.play(edit self, press: Press) -> Outcome {
 // Moves the song on by a step.
 pub fn Show.advance(edit self) {
   spec before = old @round
+
+  // The song neither skips nor stalls, so every chorus comes, and every arm.
+  claim match old @phase {
+    :song(step) if step + 1 < total_steps => @phase is :song(next) and next == step + 1
+    :song(_) => @phase == :encore
+    else => @phase == old @phase
+  }
+
+  // Only a new arm ends a round. No press is forgotten before then, and none counts for two arms.
+  claim if @round.drummer.arms.size > before.drummer.arms.size {
+    @round.presses.is_empty()
+  } else {
+    identical(@round, before)
+  }
 
   // The arms that were there stay as they were, even in the middle of a stroke.
   claim every index, arm in before.drummer.arms { @round.drummer.arms.get(index) == arm }

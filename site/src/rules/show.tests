@@ -38,6 +38,38 @@ test "each arm answers the misses since the one before" {
   expect show.score == Score { clean: 1, clicks: 6, clicks_with_two_arms: 7 }
 }
 
+test "a round keeps every miss from its first step to its last, and no longer" {
+  var show = Show()
+  show.start()
+  for step in 0..1120 {
+    // Nine at once are too many even for eight arms.
+    if step % 160 is 0 | 159 {
+      play_all(edit show, List.filled(9, (Drum.snare, Millis(step * 125))))
+    }
+
+    expect show.round.presses.size == if step % 160 == 159 { 18 } else { 9 }
+    hands = show.round.drummer.arms.count(arm => arm.socket.covers(:snare))
+    show.advance()
+    if step % 160 == 159 and show.growths.get(step / 160) is some(growth) {
+      expect growth.misses == 18 - 2 * hands
+    }
+  }
+
+  expect show.growths.size == 6
+}
+
+test "a miss in any verse, chorus or bar of study decides the next arm" {
+  pass = each(0..6)
+  var show = Show()
+  show.start()
+  step = pass * 160 + each(16, 80, 144)
+  skip_steps(edit show, step)
+  drum = each(Drum.gong, Drum.sizzle)
+  play_all(edit show, List.filled(4, (drum, Millis(step * 125))))
+  skip_steps(edit show, 160 - step % 160)
+  expect show.growths[pass].rescued == 1 and show.growths[pass].socket.covers(drum)
+}
+
 test "the warm-up isn't counted, and grows nothing" {
   var show = Show()
   play_all(edit show, [(:gong, 0), (:snare, 500)])
