@@ -18,6 +18,7 @@ pub type Outcome = clean(Socket) | glancing(Excuse)
 
 pub type Drummer { pub readonly arms: List<Arm> }
   claim first_arms <= @arms.size <= most_arms
+  claim @arms[0].socket == :left_shoulder and @arms[1].socket == :right_shoulder
   claim every later in 0..@arms.size {
     every earlier in 0..later { @arms[earlier].socket != @arms[later].socket }
   }

@@ -27,6 +27,15 @@ pub type Show {
     :song(step) => 2 + step / steps_per_pass
     :encore => 8
   }
+  // Whatever is done to a show, a hand that stays never forgets a stroke. So it can't be freed
+  // early.
+  claim every method {
+    every index, was in old @round.drummer.arms {
+      if was.last is some(stroke) and @round.drummer.arms.get(index) is some(arm) {
+        arm.socket == was.socket and arm.last is some(latest) and latest.time >= stroke.time
+      }
+    }
+  }
 
 pub fn Show.new() -> Show { Show { phase: :warm_up, round: Round(Drummer()) } }
 

@@ -87,3 +87,21 @@ test "starting again forgets the misses and the new arms, but not a stroke that'
   expect show.round.missed.is_empty() and show.score == Score {}
   expect show.play(Press { drum: :ride, time: 1010 }) == :glancing(:hands_full)
 }
+
+test "a hand is busy for its whole 90 ms, though an arm grows or the song starts over or ends" {
+  (steps, is_restart) = each((159, false), (200, true), (1119, false), (1120, true))
+  gap: Millis = each(89, 90)
+  var show = Show()
+  show.start()
+  skip_steps(edit show, steps)
+  play_all(edit show, List.filled(8, (Drum.snare, Millis(1000))))
+  if is_restart { show.start() } else { show.advance() }
+
+  var outcomes = List<Outcome>()
+  for _ in 0..8 {
+    outcomes.push(show.play(Press { drum: :snare, time: 1000 + gap }))
+  }
+
+  expect outcomes.has(:clean(:left_shoulder)) == (gap == 90)
+  expect outcomes.has(:clean(:right_shoulder)) == (gap == 90)
+}
