@@ -2,6 +2,7 @@ import ./audio/speaker { Speaker }
 import ./audio/web_speaker { WebSpeaker }
 import ./controls { Controls }
 import ./rules/kit { Drum }
+import ./rules/show { Show }
 import ./session
 import ./stage { Stage }
 
@@ -9,6 +10,9 @@ with Speaker = WebSpeaker {}
 
 // No drum sounds unless it's been pressed.
 claim never uses Speaker.play except [session.press]
+
+// Nor does a hand move, or a miss count.
+claim never uses Show.play except [session.press]
 
 task prepare_sounds { Speaker.prepare() }
 

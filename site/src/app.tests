@@ -1,5 +1,5 @@
 import test_tabs { css, open_tab, wait }
-import ./audio/speaker { Speaker }
+import ./audio/speaker { Sound, Speaker }
 import ./helpers { SilentSpeaker, heard }
 import ./rules/kit { Drum }
 
@@ -25,6 +25,21 @@ test "three keys at once make two hits and a click" {
   tab = open_tab("/")
   for key in ["d", "j", "f"] { tab.key_down(key) }
   expect heard() == [:hit(:kick), :hit(:hi_hat), :click(:snare)]
+}
+
+test "a hand's 90 ms are real time, after a rest and between frames" {
+  (gap, second) = each((89ms, Sound.click(:kick)), (90ms, Sound.hit(:kick)))
+  tab = open_tab("/")
+  tab.set_frame_rate(each(4, 60))
+  for _ in 0..2 {
+    // The picture has settled by then, so no frame has looked at the clock lately.
+    wait(5s)
+    tab.press("d")
+    wait(gap)
+    tab.press("d")
+  }
+
+  expect heard() == [:hit(:kick), second, :hit(:kick), second]
 }
 
 test "a held key sounds once, and a browser's shortcut not at all" {

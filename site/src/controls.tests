@@ -77,6 +77,19 @@ test "starting over takes the new arms away, and Space then pauses" {
   expect caption_of(tab)[0] == "Paused"
 }
 
+test "a stroke that's under way outlasts any button" {
+  tab = open_tab("/")
+  for button in ["Watch a demo", "Take over", "Pause", "Resume", "Band", "Start over"] {
+    tab.press("d")
+    wait(40ms)
+    tab.click(button)
+    wait(49ms)
+    tab.press("d")
+    expect heard()[heard().size - 2..] == [:hit(:kick), :click(:kick)]
+    wait(1ms)
+  }
+}
+
 test "the song ends with eight arms, which can still be played" {
   tab = start_song()
   wait(139s)

@@ -34,7 +34,22 @@ pub var grown_at: Millis = 0
 pub fn age(stroke: Stroke) -> Int { Int(@now) - stroke.press.time }
 
 pub fn press(drum: Drum) {
-  claim Speaker.play.calls.size == 1
+  claim Speaker.play.calls.size == 1 and Show.play.calls.size == 1
+  claim strike(drum) called
+
+  strike(drum)
+  animate()
+}
+
+// This is apart from `press` because the animation reads the clock too, at times that no claim
+// sees.
+fn strike(drum: Drum) {
+  // The press is judged by the hands as they are, at a time that's just been read from the clock.
+  spec hands = old @show.round.drummer
+  claim before make_sound(judge, judged) { judge == hands and is_just_pressed(judged, drum) }
+
+  // That same press is the one that the hands and the round remember.
+  claim @show.round.presses.last() is some(kept) and make_sound(_, kept) called
 
   read_clock()
   played = Press { drum, time: @now }
@@ -44,7 +59,12 @@ pub fn press(drum: Drum) {
   hand_was = drummer.arms.first_where(arm => outcome == :clean(arm.socket))
   @stroke_count += 1
   @strokes.push(Stroke { id: @stroke_count, press: played, outcome, hand_was })
-  animate()
+}
+
+spec fn is_just_pressed(played: Press, drum: Drum) -> Bool {
+  played.drum == drum
+    and last Clock.monotonic_micros returned micros
+    and played.time == micros / 1000
 }
 
 fn make_sound(drummer: Drummer, played: Press) {

@@ -19,7 +19,7 @@ pub type Round {
   claim @drummer == replayed(@opening, @presses)
   claim @drummer.arms.size == @opening.arms.size
   claim every index, arm in @opening.arms { @drummer.arms[index].socket == arm.socket }
-  claim every socket: Socket {
+  claim every socket in Socket.all {
     if @opening.can_grow(socket) {
       any study in @understudies { study.socket == socket }
     }
