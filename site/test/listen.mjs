@@ -1,0 +1,104 @@
+#!/usr/bin/env node
+// Listens to the built page. The claims, and the page's other tests, stop at the Speaker port.
+import assert from "node:assert/strict"
+import { test } from "node:test"
+import { frames, likeness, peak, record } from "./support/tape.mjs"
+
+const allKeys = "qwertyuiopasdfghjkl;"
+const leftKeys = "qwertasdfg"
+const tooFarForTwoArms = "qtypa;"
+
+// The gong and its echo have died away after this many milliseconds.
+const ringOut = 5000
+
+// The click is over in 35 ms, and leaves only its echo. Even the hi-hat rings for longer.
+const isClick = clip => peak(clip.both.slice(frames(40))) < 0.04 * peak(clip.both)
+
+function assertOneSoundAtOnce(clip) {
+  assert.equal(clip.sounds, 1, `${clip.keys} should start one sound`)
+  assert(peak(clip.both.slice(0, frames(1))) > 0.01, `${clip.keys} should begin within 1 ms`)
+  assert(peak(clip.both.slice(0, frames(5))) > 0.15, `${clip.keys} should speak within 5 ms`)
+  const isOnLeft = peak(clip.left) > peak(clip.right)
+  assert.equal(isOnLeft, leftKeys.includes(clip.keys), `${clip.keys} should sound on its own side`)
+}
+
+async function playEachKey({ play, wait }) {
+  for (const key of allKeys) {
+    await play(key)
+    await wait(ringOut)
+  }
+}
+
+test("each key makes one sound at once, and it's the click where two arms can't reach", async () => {
+  const clips = await record(101, playEachKey)
+  clips.forEach(assertOneSoundAtOnce)
+  const clicks = clips.filter(isClick)
+  assert.equal(clicks.map(clip => clip.keys).join(""), tooFarForTwoArms)
+  for (const click of clicks) assert(likeness(click.both, clicks[0].both) > 0.99)
+})
+
+test("once arms have grown, each of the twenty drums has a voice of its own", async () => {
+  const clips = await record(262, async player => {
+    // A drum that has been missed mustn't keep the click as its sound.
+    await playEachKey(player)
+    await player.page.evaluate(`document.querySelector("[role=switch]").click()`)
+    await player.page.press(" ")
+    await player.wait(61_000)
+    await playEachKey(player)
+  })
+
+  const hits = clips.slice(allKeys.length)
+  for (const hit of hits) {
+    assertOneSoundAtOnce(hit)
+    assert(!isClick(hit), `${hit.keys} should ring`)
+    const alike = hits.filter(other => likeness(hit.both, other.both) > 0.5)
+    assert.deepEqual(alike.map(clip => clip.keys), [hit.keys])
+  }
+
+  // The kick, the toms, the conga, the cowbell and the hi-hat go up in pitch.
+  const pitch = hit => hit.both.filter((sample, at) => hit.both[at - 1] < 0 && sample >= 0).length
+  const rising = hits.filter(hit => "dsglrj".includes(hit.keys)).sort((a, b) => pitch(a) - pitch(b))
+  assert.equal(rising.map(hit => hit.keys).join(""), "dsglrj")
+})
+
+test("keys at one instant are all heard, as two drums and a click", async () => {
+  const [kick, hiHat, click, chord] = await record(16, async ({ play, wait }) => {
+    for (const keys of ["d", "j", "t", "djf"]) {
+      await play(keys, 30)
+      await wait(3000)
+    }
+  })
+
+  assert.equal(chord.sounds, 3)
+  const parts = [kick, hiHat, click]
+  for (const part of parts) {
+    const [first, second] = parts.filter(other => other !== part)
+    const rest = chord.both.map((sample, at) => sample - first.both[at] - second.both[at])
+    assert(likeness(rest, part.both) > 0.95, `the chord should have the sound of ${part.keys}`)
+  }
+})
+
+test("the page is silent until a key is pressed, and again once its sound has ended", async () => {
+  const [before, , after] = await record(8, async ({ play, wait }) => {
+    for (const keys of ["", "f", ""]) {
+      await play(keys, 2000)
+      await wait(2000)
+    }
+  })
+
+  for (const quiet of [before, after]) assert(quiet.sounds === 0 && peak(quiet.both) < 0.0001)
+})
+
+test("the band counts in on the beat", async () => {
+  const [bar] = await record(4, async ({ play, wait }) => {
+    await wait(1000)
+    await play(" ", 2000)
+    await wait(2000)
+  })
+
+  const level = (from, to) => peak(bar.both.slice(frames(from), frames(to)))
+  assert(level(0, 10) > 0.05)
+  for (const beat of [500, 1000, 1500]) {
+    assert(level(beat, beat + 10) > 4 * level(beat - 20, beat - 10), `a note is due at ${beat} ms`)
+  }
+})

@@ -1,0 +1,105 @@
+// Serves the built site, and drives it in Chromium over the DevTools pipe.
+import { spawn } from "node:child_process"
+import { once } from "node:events"
+import { mkdtemp, readFile, rm } from "node:fs/promises"
+import { createServer } from "node:http"
+import { tmpdir } from "node:os"
+import { extname, join } from "node:path"
+import { setTimeout as sleep } from "node:timers/promises"
+
+const contentTypes = { ".html": "text/html", ".js": "text/javascript", ".css": "text/css" }
+
+async function serve(site) {
+  const server = createServer(async (request, response) => {
+    const { pathname } = new URL(request.url, "http://127.0.0.1")
+    const file = join(site, pathname === "/" ? "index.html" : pathname)
+    const body = await readFile(file).catch(() => null)
+    const type = contentTypes[extname(file)] ?? "application/octet-stream"
+    response.writeHead(body ? 200 : 404, { "content-type": type }).end(body)
+  })
+  await once(server.listen(0, "127.0.0.1"), "listening")
+  return server.unref()
+}
+
+// Returns a function that sends a command and gives its result. Each message ends in a zero byte.
+function connect(chromium) {
+  const waiting = new Map()
+  let lastId = 0
+  let unread = ""
+  chromium.stdio[4].setEncoding("utf8").on("data", text => {
+    const messages = (unread + text).split("\0")
+    unread = messages.pop()
+    for (const reply of messages.map(message => JSON.parse(message))) waiting.get(reply.id)?.(reply)
+  })
+
+  return async (method, params = {}, sessionId) => {
+    const id = ++lastId
+    chromium.stdio[3].write(JSON.stringify({ id, method, params, sessionId }) + "\0")
+    const reply = await new Promise(resolve => waiting.set(id, resolve))
+    if (reply.error) throw new Error(`${method}: ${reply.error.message}`)
+    return reply.result
+  }
+}
+
+class Page {
+  constructor(send) {
+    this.send = send
+  }
+
+  async evaluate(expression) {
+    const options = { expression, awaitPromise: true, returnByValue: true }
+    const { result, exceptionDetails } = await this.send("Runtime.evaluate", options)
+    if (exceptionDetails) throw new Error(`${expression}: ${result.description}`)
+    return result.value
+  }
+
+  async until(condition) {
+    const deadline = Date.now() + 60_000
+    while (!(await this.evaluate(`Boolean(${condition})`))) {
+      if (Date.now() > deadline) throw new Error(`this never became true: ${condition}`)
+      await sleep(20)
+    }
+  }
+
+  async press(key) {
+    const code = { " ": "Space", ";": "Semicolon" }[key] ?? `Key${key.toUpperCase()}`
+    for (const type of ["keyDown", "keyUp"]) {
+      await this.send("Input.dispatchKeyEvent", { type, key, code })
+    }
+  }
+}
+
+// Runs `steps` on the page in a new browser. The script `prelude` runs before the page's own.
+export async function withPage(prelude, steps) {
+  const server = await serve(process.env.SITE)
+  const profile = await mkdtemp(join(tmpdir(), "listen-"))
+  const flags = [
+    "--headless",
+    "--remote-debugging-pipe",
+    "--disable-background-networking",
+    "--mute-audio",
+    "--autoplay-policy=document-user-activation-required",
+    `--user-data-dir=${profile}`,
+    // Root can't have Chromium's sandbox.
+    ...(process.getuid?.() === 0 ? ["--no-sandbox"] : []),
+  ]
+  const stdio = ["ignore", "ignore", "ignore", "pipe", "pipe"]
+  const chromium = spawn(process.env.CHROME_PATH ?? "chromium", flags, { stdio })
+  const exited = once(chromium, "exit")
+  const send = connect(chromium)
+  try {
+    const { targetId } = await send("Target.createTarget", { url: "about:blank" })
+    const { sessionId } = await send("Target.attachToTarget", { targetId, flatten: true })
+    const page = new Page((method, params) => send(method, params, sessionId))
+    await page.send("Page.enable")
+    await page.send("Page.addScriptToEvaluateOnNewDocument", { source: prelude })
+    await page.send("Page.navigate", { url: `http://127.0.0.1:${server.address().port}/` })
+    await page.until(`document.querySelector("#stage")`)
+    return await steps(page)
+  } finally {
+    send("Browser.close")
+    await exited
+    server.close()
+    await rm(profile, { recursive: true, force: true, maxRetries: 10 })
+  }
+}

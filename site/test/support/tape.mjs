@@ -1,0 +1,102 @@
+// Records what the page sends to the loudspeakers. Chromium renders the page's own audio graph, but
+// offline, and time passes only when a test says so. So a slow machine hears the same samples.
+import { withPage } from "./chromium.mjs"
+
+const sampleRate = 44_100
+
+// This runs in the page, where it takes the place of the audio device, the clock and the timers.
+function installTape(seconds, sampleRate) {
+  const { resume } = OfflineAudioContext.prototype
+  const { start } = AudioBufferSourceNode.prototype
+  const timers = new Map()
+  let context, rendered, now = 0, lastTimer = 0, sounds = 0
+
+  window.AudioContext = function () {
+    context = new OfflineAudioContext(2, seconds * sampleRate, sampleRate)
+    return Object.defineProperties(context, {
+      state: { value: "running" },
+      resume: { value: async () => {} },
+    })
+  }
+  AudioBufferSourceNode.prototype.start = function (...times) {
+    sounds += 1
+    start.apply(this, times)
+  }
+  performance.now = () => now
+  window.clearTimeout = id => timers.delete(id)
+  window.setTimeout = (run, delay = 0) => {
+    timers.set(++lastTimer, { id: lastTimer, run, due: now + delay })
+    return lastTimer
+  }
+
+  const frame = () => Math.round(context.currentTime * sampleRate)
+  const roll = () => (rendered ? resume.call(context) : void (rendered = context.startRendering()))
+
+  // Web Audio renders 128 frames at a time, and can pause only between those.
+  async function rollTo(time) {
+    now = time
+    const target = Math.floor((time / 1000) * sampleRate / 128) * 128
+    if (target > frame()) await Promise.all([context.suspend((target - 0.5) / sampleRate), roll()])
+  }
+
+  window.tape = {
+    mark: () => ({ frame: frame(), sounds }),
+    async wait(ms) {
+      const end = now + ms
+      for (;;) {
+        const [timer] = [...timers.values()].sort((a, b) => a.due - b.due)
+        if (!timer || timer.due > end) return rollTo(end)
+        timers.delete(timer.id)
+        await rollTo(timer.due)
+        timer.run()
+        await scheduler.postTask(() => {})
+      }
+    },
+    async stop() {
+      await roll()
+      this.recording = await rendered
+    },
+    clip(from, to) {
+      return [0, 1].map(side => Array.from(this.recording.getChannelData(side).subarray(from, to)))
+    },
+  }
+}
+
+// Runs `steps`, which can `wait(ms)`, and `play(keys, ms)` all at one instant. For each `play`, this
+// returns up to `ms` of both channels, and how many sounds began before the next `play`.
+export function record(seconds, steps) {
+  return withPage(`(${installTape})(${seconds}, ${sampleRate})`, async page => {
+    const takes = []
+    await steps({
+      page,
+      wait: ms => page.evaluate(`tape.wait(${ms})`),
+      async play(keys, ms = 150) {
+        takes.push({ keys, ms, ...(await page.evaluate("tape.mark()")) })
+        for (const key of keys) await page.press(key)
+      },
+    })
+
+    await page.evaluate("tape.stop()")
+    const end = await page.evaluate("tape.mark()")
+    const clips = []
+    for (const [index, { keys, ms, frame, sounds }] of takes.entries()) {
+      const next = takes[index + 1] ?? end
+      const until = Math.min(frame + frames(ms), next.frame)
+      const [left, right] = await page.evaluate(`tape.clip(${frame}, ${until})`)
+      const both = left.map((sample, at) => sample + right[at])
+      clips.push({ keys, left, right, both, sounds: next.sounds - sounds })
+    }
+
+    return clips
+  })
+}
+
+export const frames = ms => Math.round((ms / 1000) * sampleRate)
+
+export const peak = samples => samples.reduce((most, sample) => Math.max(most, Math.abs(sample)), 0)
+
+// This is 1 for the same wave at any volume, and near 0 for unrelated ones.
+export function likeness(first, second) {
+  const dot = (a, b) => a.reduce((sum, sample, at) => sum + sample * b[at], 0)
+  return dot(first, second) / Math.sqrt(dot(first, first) * dot(second, second))
+}
