@@ -28,6 +28,11 @@ pub WebSpeaker is Speaker {
 }
 
 fn start(sound: Sound) {
+  // A hit has the voice of its own drum, and a click has the click's.
+  claim before buffer_for(chosen) {
+    if sound is :hit(played) { chosen == :drum(played) } else { chosen == :click }
+  }
+
   switch_on()
   Output { context, input } = @output else return
   (voice, drum) = match sound {
@@ -89,13 +94,15 @@ fn echo(seconds: F64) -> List<F32> {
 
 fn buffer_for(voice: Voice) -> AudioBuffer {
   if @buffers.get(voice) is some(buffer) { return buffer }
-  samples = match voice {
+  @buffers.get_or_insert(voice, to_buffer([samples_for(voice)]))
+}
+
+fn samples_for(voice: Voice) -> List<F32> {
+  match voice {
     :drum(drum) => voices.hit(drum)
     :click => voices.click()
     :band(instrument) => voices.note(instrument)
   }
-
-  @buffers.get_or_insert(voice, to_buffer([samples]))
 }
 
 fn to_buffer(channels: [List<F32>]) -> AudioBuffer {
