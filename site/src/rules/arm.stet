@@ -60,6 +60,8 @@ pub fn Arm.effort(self, press: Press) -> Int {
 }
 
 pub fn Arm.after(self, press: Press) -> Arm {
+  claim result.socket == @socket and result.last == press
+
   strain = min(Int(@strain_at(press.time)) + strain_per_stroke, most_strain)
   Arm { socket: @socket, last: press, strain }
 }
@@ -79,4 +81,15 @@ pub proof fn a_hand_has_to_get_there(arm: Arm, press: Press) {
   claim if arm.last is some(stroke) {
     stroke.drum.place.distance(press.drum.place) <= 2 * (press.time - stroke.time)
   }
+}
+
+// Between those two, a hand has no excuse but its span, its stroke and the way that it has to go.
+pub proof fn a_hand_has_no_other_excuse(arm: Arm, press: Press) {
+  require arm.socket.center.distance(press.drum.place) <= 330
+  require if arm.last is some(stroke) {
+    press.time - stroke.time >= 90
+      and stroke.drum.place.distance(press.drum.place) <= 2 * (press.time - stroke.time)
+  }
+
+  claim arm.is_free(press.time) and arm.can_reach(press)
 }

@@ -32,11 +32,15 @@ fn Drummer.has_arm(self, socket: Socket) -> Bool { @arms.any(arm => arm.socket =
 pub fn Drummer.covers(self, drum: Drum) -> Bool { @arms.any(arm => arm.socket.covers(drum)) }
 
 pub fn Drummer.can_grow(self, socket: Socket) -> Bool {
+  // The best socket is chosen from these, so none that's open may be left out.
+  claim result == (@arms.size < 8 and every arm in @arms { arm.socket != socket })
+
   @arms.size < most_arms and not @has_arm(socket)
 }
 
 pub fn Drummer.with_arm(take self, socket: Socket) -> Drummer {
   proved require @can_grow(socket)
+  claim result.arms == old @arms + [Arm { socket, last: none, strain: 0 }]
 
   @arms.push(Arm { socket })
   self

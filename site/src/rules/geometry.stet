@@ -14,7 +14,12 @@ fn Point.squared_distance(self, other: Point) -> Int {
 }
 
 // This is rounded down.
-pub fn Point.distance(self, other: Point) -> Int { @squared_distance(other).isqrt() }
+pub fn Point.distance(self, other: Point) -> Int {
+  spec square = (@x - other.x) * (@x - other.x) + (@y - other.y) * (@y - other.y)
+  claim result >= 0 and result * result <= square < (result + 1) * (result + 1)
+
+  @squared_distance(other).isqrt()
+}
 
 pub data Line { from: Point, to: Point }
 

@@ -97,6 +97,9 @@ pub fn Show.advance(edit self) {
     }
   }
 
+  // It's as fresh as the arm that was tried there.
+  claim if @round.drummer.arms.get(before.drummer.arms.size) is some(grown) { grown.last is none }
+
   :song(step) = @phase else return
   next = Step.of(step + 1) else {
     @phase = :encore

@@ -31,3 +31,8 @@ pub fn Position.section(self) -> Section {
     else => if @pass == passes - 1 { :ending } else { :study }
   }
 }
+
+// Arms grow as passes end, so it's this that puts one after each chorus.
+pub proof fn each_pass_has_one_chorus(step: Step) {
+  claim (position(step).section() == :chorus) == (80 <= step % steps_per_pass < 144)
+}
