@@ -31,7 +31,7 @@ pub type Round {
   }
 
 pub fn Round.new(drummer: Drummer) -> Round {
-  claim result.drummer == drummer and result.presses.is_empty()
+  claim result.drummer == drummer and result.presses.is_empty() and result.missed.is_empty()
 
   understudies = Socket.all
     .filter(socket => drummer.can_grow(socket))
@@ -42,6 +42,11 @@ pub fn Round.new(drummer: Drummer) -> Round {
 pub fn Round.play(edit self, press: Press) -> Outcome {
   claim result == (old @drummer).outcome(press) and @drummer == (old @drummer).after(press)
   claim @opening == old @opening and @presses == old @presses + [press]
+  claim if result is :clean(_) {
+    @missed == old @missed
+  } else {
+    @missed == old @missed + [press.drum]
+  }
 
   outcome = @drummer.outcome(press)
   is_missed = outcome is :glancing(_)

@@ -43,6 +43,10 @@ pub fn Show.new() -> Show { Show { phase: :warm_up, round: Round(Drummer()) } }
 pub fn Show.start(edit self) {
   claim @round.drummer.arms == (old @round.drummer.arms)[..2]
   claim @phase is :song(0) and @round.presses.is_empty()
+  claim @round.missed.is_empty()
+    and @growths.is_empty()
+    and @score.clean == 0
+    and @score.clicks == 0
 
   drummer = @round.drummer.without_grown_arms()
   self = Show { phase: :song(0), round: Round(drummer), two_armed: drummer }
@@ -56,7 +60,12 @@ pub fn Show.play(edit self, press: Press) -> Outcome {
   claim result == (old @round.drummer).outcome(press)
   claim @round.drummer == (old @round.drummer).after(press)
   claim @round.opening == old @round.opening and @round.presses == old @round.presses + [press]
-  claim @phase == old @phase
+  claim @phase == old @phase and @growths == old @growths
+
+  // In the song a press counts once, as what it was. At other times it doesn't count.
+  spec points = if old @phase is :song(_) { 1 } else { 0 }
+  claim @score.clean == old @score.clean + (if result is :clean(_) { points } else { 0 })
+  claim @score.clicks == old @score.clicks + (if result is :clean(_) { 0 } else { points })
 
   outcome = @round.play(press)
   if @phase is not :song(_) { return outcome }
@@ -99,6 +108,19 @@ pub fn Show.advance(edit self) {
 
   // It's as fresh as the arm that was tried there.
   claim if @round.drummer.arms.get(before.drummer.arms.size) is some(grown) { grown.last is none }
+
+  // What's recorded of each new arm is true of it, and of its round.
+  claim if @round.drummer.arms.get(before.drummer.arms.size) is some(grown) {
+    @growths.last() is some(growth)
+      and @growths == old @growths + [growth]
+      and growth.socket == grown.socket
+      and growth.rescued == before.would_rescue(grown.socket)
+      and growth.misses == before.missed.size
+  } else {
+    @growths == old @growths
+  }
+
+  claim @score == old @score and @two_armed == old @two_armed
 
   :song(step) = @phase else return
   next = Step.of(step + 1) else {
