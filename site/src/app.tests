@@ -1,4 +1,4 @@
-import test_tabs { css, open_tab, wait }
+import test_tabs { BrowserTab, css, open_tab, wait }
 import ./audio/speaker { Sound, Speaker }
 import ./helpers { SilentSpeaker, heard }
 import ./rules/kit { Drum }
@@ -58,6 +58,39 @@ test "a mouse plays a drum with its main button" {
   tab.click(css("#drum-cowbell"))
   tab.right_click(css("#drum-ride"))
   expect heard() == [:hit(:cowbell)]
+}
+
+// The first two arms can't reach the gong, so it's dim until the third grows.
+fn expect_one_sound_each(tab: BrowserTab, headline: Str, gong: Sound) {
+  expect tab.has_text(css(".caption h2"), headline)
+  earlier = heard().size
+  tab.click(css("#drum-gong"))
+  tab.press("l")
+  tab.click(css("#drum-conga"))
+  expect heard()[earlier..earlier + 2] == [gong, :hit(:conga)] and heard().size == earlier + 3
+}
+
+test "a key or a mouse makes one sound in every part of the show, on a dim drum too" {
+  set_time_limit(120s)
+  tab = open_tab("/")
+  tab.set_frame_rate(4)
+  expect_one_sound_each(tab, "Tap the keys", :click(:gong))
+  tab.press("space")
+  for (time, headline) in [(1s, "One, two"), (2s, "Verse 1"), (8s, "Chorus 1"), (8s, "Studying")] {
+    wait(time)
+    expect_one_sound_each(tab, headline, :click(:gong))
+  }
+
+  wait(1s)
+  expect_one_sound_each(tab, "One more arm", :hit(:gong))
+  tab.press("space")
+  wait(1s)
+  expect_one_sound_each(tab, "Paused", :hit(:gong))
+  tab.press("space")
+  for (time, headline) in [(119s, "Big finish"), (2s, "Encore")] {
+    wait(time)
+    expect_one_sound_each(tab, headline, :hit(:gong))
+  }
 }
 
 test "each finger sounds as it lands, and not again as it slides or lifts" {

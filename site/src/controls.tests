@@ -78,16 +78,33 @@ test "starting over takes the new arms away, and Space then pauses" {
 }
 
 test "a stroke that's under way outlasts any button" {
+  set_time_limit(120s)
   tab = open_tab("/")
-  for button in ["Watch a demo", "Take over", "Pause", "Resume", "Band", "Start over"] {
-    tab.press("d")
+  tab.set_frame_rate(4)
+  buttons =
+    each("Start the song, Pause, Resume, Band, Start over, Play again", "Watch a demo, Take over")
+  for button in buttons.split_text(", ") {
+    if button == "Play again" { wait(141s) }
+
+    // Up to four hands can reach the kick, and this keeps them all busy.
+    for _ in 0..4 { tab.press("d") }
     wait(40ms)
     tab.click(button)
     wait(49ms)
     tab.press("d")
-    expect heard()[heard().size - 2..] == [:hit(:kick), :click(:kick)]
+    expect heard()[heard().size - 5] == :hit(:kick) and heard().last() == :click(:kick)
     wait(1ms)
   }
+}
+
+test "an arm that starting over took away needs a full 20 seconds to grow back" {
+  tab = start_song()
+  wait(39_990ms)
+  tab.click("Start over")
+  wait(19_999ms)
+  expect tab.count(css(".arm")) == 2
+  wait(1ms)
+  expect tab.count(css(".arm")) == 3
 }
 
 test "the song ends with eight arms, which can still be played" {
