@@ -1,5 +1,5 @@
 #!/usr/bin/env node
-// A browser keeps a page silent until it's been touched, and then the page has to ask for its sound.
+// A browser keeps a page silent until it's been touched, and then the page has to ask for sound.
 // A recording can't show that, so this has Chromium's real AudioContext and its real clock.
 import assert from "node:assert/strict"
 import { test } from "node:test"

@@ -2,7 +2,7 @@
 // Listens to the built page. The claims, and the page's other tests, stop at the Speaker port.
 import assert from "node:assert/strict"
 import { test } from "node:test"
-import { frames, likeness, peak, record } from "./support/tape.mjs"
+import { cycles, frames, likeness, peak, record } from "./support/tape.mjs"
 
 const allKeys = "qwertyuiopasdfghjkl;"
 const leftKeys = "qwertasdfg"
@@ -29,7 +29,7 @@ async function playEachKey({ play, wait }) {
   }
 }
 
-test("each key makes one sound at once, and it's the click where two arms can't reach", async () => {
+test("each key makes one sound at once, the click where two arms can't reach", async () => {
   const clips = await record(101, playEachKey)
   clips.forEach(assertOneSoundAtOnce)
   const clicks = clips.filter(isClick)
@@ -56,8 +56,8 @@ test("once arms have grown, each of the twenty drums has a voice of its own", as
   }
 
   // The kick, the toms, the conga, the cowbell and the hi-hat go up in pitch.
-  const pitch = hit => hit.both.filter((sample, at) => hit.both[at - 1] < 0 && sample >= 0).length
-  const rising = hits.filter(hit => "dsglrj".includes(hit.keys)).sort((a, b) => pitch(a) - pitch(b))
+  const rising = hits.filter(hit => "dsglrj".includes(hit.keys))
+  rising.sort((a, b) => cycles(a.both) - cycles(b.both))
   assert.equal(rising.map(hit => hit.keys).join(""), "dsglrj")
 })
 
@@ -89,16 +89,51 @@ test("the page is silent until a key is pressed, and again once its sound has en
   for (const quiet of [before, after]) assert(quiet.sounds === 0 && peak(quiet.both) < 0.0001)
 })
 
-test("the band counts in on the beat", async () => {
-  const [bar] = await record(4, async ({ play, wait }) => {
+test("no press has to wait for its sound to be synthesized", () =>
+  record(3, async ({ page, play, wait }) => {
+    await wait(500)
+    const prepared = await page.evaluate("tape.buffersMade()")
+    assert(prepared > allKeys.length)
+    for (const key of " " + allKeys) {
+      await play(key)
+      await wait(100)
+    }
+
+    assert.equal(await page.evaluate("tape.buffersMade()"), prepared)
+  }))
+
+// Records the count-in, on a page that's busy for `stallMs` from just before the second step.
+async function countIn(stallMs) {
+  const [bar] = await record(6, async ({ play, stall, wait }) => {
     await wait(1000)
-    await play(" ", 2000)
-    await wait(2000)
+    await play(" ", 3000)
+    await wait(120)
+    await stall(stallMs)
+    await wait(3000)
   })
 
-  const level = (from, to) => peak(bar.both.slice(frames(from), frames(to)))
-  assert(level(0, 10) > 0.05)
-  for (const beat of [500, 1000, 1500]) {
-    assert(level(beat, beat + 10) > 4 * level(beat - 20, beat - 10), `a note is due at ${beat} ms`)
+  return (from, to) => bar.both.slice(frames(from), frames(to))
+}
+
+function assertBeats(between, beats) {
+  for (const beat of beats) {
+    const isNewNote = peak(between(beat, beat + 10)) > 4 * peak(between(beat - 20, beat - 10))
+    assert(isNewNote, `a note is due at ${beat} ms`)
   }
+}
+
+test("the band counts in on the beat, with a B and then an E", async () => {
+  const between = await countIn(0)
+  assert(peak(between(0, 10)) > 0.05)
+  assertBeats(between, [500, 1000, 1500])
+  assert(Math.abs(cycles(between(5, 105)) - 98.8) < 1)
+  assert(Math.abs(cycles(between(505, 605)) - 65.9) < 1)
+})
+
+test("a step that's a little late doesn't move the beat", async () => {
+  assertBeats(await countIn(100), [500, 1000, 1500])
+})
+
+test("after a long stall, the song goes on from where it was", async () => {
+  assertBeats(await countIn(1205), [1700, 2200, 2700])
 })

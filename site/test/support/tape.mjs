@@ -9,7 +9,7 @@ function installTape(seconds, sampleRate) {
   const { resume } = OfflineAudioContext.prototype
   const { start } = AudioBufferSourceNode.prototype
   const timers = new Map()
-  let context, rendered, now = 0, lastTimer = 0, sounds = 0
+  let context, rendered, now = 0, lastTimer = 0, sounds = 0, buffers = 0
 
   window.AudioContext = function () {
     context = new OfflineAudioContext(2, seconds * sampleRate, sampleRate)
@@ -21,6 +21,12 @@ function installTape(seconds, sampleRate) {
   AudioBufferSourceNode.prototype.start = function (...times) {
     sounds += 1
     start.apply(this, times)
+  }
+  window.AudioBuffer = class extends AudioBuffer {
+    constructor(options) {
+      super(options)
+      buffers += 1
+    }
   }
   performance.now = () => now
   window.clearTimeout = id => timers.delete(id)
@@ -41,13 +47,16 @@ function installTape(seconds, sampleRate) {
 
   window.tape = {
     mark: () => ({ frame: frame(), sounds }),
+    buffersMade: () => buffers,
+    // The sound goes on, but the page is too busy to run its timers.
+    stall: ms => rollTo(now + ms),
     async wait(ms) {
       const end = now + ms
       for (;;) {
         const [timer] = [...timers.values()].sort((a, b) => a.due - b.due)
         if (!timer || timer.due > end) return rollTo(end)
         timers.delete(timer.id)
-        await rollTo(timer.due)
+        await rollTo(Math.max(timer.due, now))
         timer.run()
         await scheduler.postTask(() => {})
       }
@@ -62,14 +71,15 @@ function installTape(seconds, sampleRate) {
   }
 }
 
-// Runs `steps`, which can `wait(ms)`, and `play(keys, ms)` all at one instant. For each `play`, this
-// returns up to `ms` of both channels, and how many sounds began before the next `play`.
+// Runs `steps`, which can `wait(ms)`, `stall(ms)`, and `play(keys, ms)` at one instant. For each
+// `play`, this returns up to `ms` of both channels, and how many sounds began before the next.
 export function record(seconds, steps) {
   return withPage(`(${installTape})(${seconds}, ${sampleRate})`, async page => {
     const takes = []
     await steps({
       page,
       wait: ms => page.evaluate(`tape.wait(${ms})`),
+      stall: ms => page.evaluate(`tape.stall(${ms})`),
       async play(keys, ms = 150) {
         takes.push({ keys, ms, ...(await page.evaluate("tape.mark()")) })
         for (const key of keys) await page.press(key)
@@ -94,6 +104,10 @@ export function record(seconds, steps) {
 export const frames = ms => Math.round((ms / 1000) * sampleRate)
 
 export const peak = samples => samples.reduce((most, sample) => Math.max(most, Math.abs(sample)), 0)
+
+// How often the wave rises through zero.
+export const cycles = samples =>
+  samples.filter((sample, at) => samples[at - 1] < 0 && sample >= 0).length
 
 // This is 1 for the same wave at any volume, and near 0 for unrelated ones.
 export function likeness(first, second) {
