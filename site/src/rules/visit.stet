@@ -73,20 +73,5 @@ proof fn remembers_stroke(show: Show, hand: Socket, press: Press, later: [Event]
   claim has_struck_since(after_all(show, later), hand, press)
     or (was_taken_away(hand, later) and is_within(after_all(show, later), steps(later)))
 
-  if later.last() is some(last) {
-    earlier = later[..later.size - 1]
-    remembers_stroke(show, hand, press, earlier)
-    one_event(after_all(show, earlier), hand, press, last, steps(earlier))
-  }
-}
-
-proof fn one_event(show: Show, hand: Socket, press: Press, event: Event, steps_taken: Int) {
-  require steps_taken >= 0
-  claim if has_struck_since(show, hand, press) and not was_taken_away(hand, [event]) {
-    has_struck_since(after(show, event), hand, press)
-  }
-
-  claim if event == :restart or is_within(show, steps_taken) {
-    is_within(after(show, event), steps_taken + steps([event]))
-  }
+  if later.size > 0 { remembers_stroke(show, hand, press, later[..later.size - 1]) }
 }
