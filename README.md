@@ -14,7 +14,7 @@ It's written in Stet, whose pages are experimental. It has only been tried in Ch
 To run it, with Node 22.15 or later:
 
     stet run --watch    # serves it on port 8080
-    stet test
+    stet test --scripts # needs Chromium, and listens to the built page too
     stet prove
 
 ## How the drummer decides
@@ -28,29 +28,40 @@ To run it, with Node 22.15 or later:
 
 ## The rules that it keeps
 
-These are proved, for any presses at any times:
+Each proof holds for any presses at any times. Those about the page rely on Stet's experimental model of pages, and none rules out a panic.
 
-- **Each press asks the speaker for exactly one sound,** and nothing else sounds a drum. It's the drum if a free hand can reach, and otherwise the click.
-- **No hand hits two drums at once.** Any two hits by one hand in a round are at least 90 ms apart. A hand still remembers its last stroke after an arm grows or the song starts over.
-- **A glancing click happens when no free hand can reach, and only then.** A hand never hits a drum that's outside its circle or that it had no time to get to, and after 700 ms of rest it can make any drum in its circle.
-- **The new arm takes an open socket that would have rescued the most misses.**
-- There are two arms to begin with, and one more after each pass of verse and chorus, until there are eight. No two share a socket.
+### Each press makes exactly one immediate sound
 
-These are only tested:
+- **Proved:** a press asks the speaker for exactly one sound, and nothing else asks it for a drum. It's the drum if a free hand can reach, and otherwise the click. Whenever the speaker picks a voice for that sound, it picks the matching one.
+- **Only tested:** that a key, a mouse or a finger makes one press, and everything after the voice is picked. A recording of Web Audio's output shows that each of the twenty drums and the click is heard once, begins within 1 ms and speaks within 5. Other tests show that the samples are ready in advance, and that a first press wakes the browser's audio.
+- **Not checked:** the delay that the browser and the device add, and whether it sounds good. A touch screen may hold the very first sound until the finger lifts, and a press in the page's first moments may wait for its samples to be made.
 
-- That a key, a click or a finger makes one press, and that its sound is asked for before any time has passed.
-- The measures of distance, strain and crossing, and how a tie between sockets is broken.
-- Everything that's shown: the sticks landing on their drums, the counts, the captions and the fit on a phone.
-- The song's timing, the band and the demo.
-- The samples, which speak within 5 ms and fade right out, and that Chromium accepts them. No test hears what comes out of Web Audio. The browser and the device add a delay of their own, and a touch screen may hold the very first sound until the finger lifts.
+### No hand hits two drums at once
+
+- **Proved:** any two hits by one hand are at least 90 ms apart, whatever presses, new arms and restarts come between them. A press's time is read from the clock during that press. An arm that grows back after starting over took it away is a new hand, and it takes a whole pass of the song to grow.
+- **Only tested:** that a pass lasts 20 seconds, and that no button swaps the drummer for a fresh one.
+
+### A glancing click happens only when no free hand can reach
+
+- **Proved:** a press is clean exactly when some hand has the drum in its circle, has had 90 ms since its last stroke, and has had time to travel there in a straight line. So after 700 ms of rest, a hand can make any drum in its circle. A click takes up no hand.
+- **Only tested:** which of several able hands plays, with its measures of strain and crossing, and the reason that's shown for a click.
+
+### The new arm takes the socket that would have rescued the most misses
+
+- **Proved:** no open socket would have rescued more of the round's misses. A round keeps every press until an arm grows or the song starts, and the next begins with none. There are two arms at first, and one more after each pass of verse and chorus, until there are eight. No two share a socket. The counts of hits and misses are right, and so is what's recorded of each arm's rescues.
+- **Only tested:** how a tie between sockets is broken, and what two arms alone would have landed. A replay chooses among able hands as the drummer does, so that part of it is only tested too. All three are compared with a slow, plain drummer over whole random songs.
+
+### The rest
+
+The song's timing, the band, the demo and everything that's shown are only tested. That includes the sticks landing on their drums, the counts as they're printed, the captions and the fit on a phone.
 
 ## The code
 
-It's all in site/src.
+It's all in site/src, apart from the scripts in site/test, which listen to the built page. Plain `stet test` leaves those out, and only they would notice a late sound.
 
 | | |
 |-|-|
-| rules/ | The kit, the arms, the study of the misses and the song, with their claims. Start at drummer.stet and round.stet. |
+| rules/ | The kit, the arms, the study of the misses and the song, with their claims. Start at drummer.stet and round.stet. visit.stet has the claim that spans new arms and restarts, and model.tests has the plain drummer. |
 | audio/ | The synthesizer, each drum's recipe, the band's tune and the speaker. |
 | picture/ | The drawings, in SVG, and where an arm's joints are. |
 | session.stet | The page's state, its clock, and what a press does. |
