@@ -34,6 +34,14 @@ test "an arm rescues a miss that it can't reach, by freeing a hand that can" {
   expect rescued_by(round, :right_neck) == 0
 }
 
+test "a tie doesn't go to an arm that only swaps one miss for another" {
+  // An arm at the right ribs would lie across the right hand's way to the hi-hat. The left hand
+  // would go there instead, and be too late for the floor tom.
+  round = round_of([(:sizzle, 0), (:hi_hat, 125), (:floor_tom, 250)])
+  expect round.missed == [:sizzle] and rescued_by(round, :right_ribs) == 1
+  expect winner(round) == (:right_back, 1)
+}
+
 test "with no misses, the arms open up the whole kit and keep the body balanced" {
   var drummer = Drummer()
   while Round(drummer).favorite() is some(study) { drummer = drummer.with_arm(study.socket) }
