@@ -3,7 +3,7 @@
 import ./arm { Press }
 import ./drummer { Drummer, Outcome }
 import ./kit { Drum }
-import ./replay { replayed, rescues }
+import ./replay { clicks, replayed, rescues }
 import ./sockets { Socket }
 
 pub data Understudy { key socket: Socket, drummer: Drummer, rescued: Int }
@@ -68,6 +68,13 @@ pub spec fn Round.would_rescue(self, socket: Socket) -> Int {
   require @opening.can_grow(socket)
 
   rescues(@opening, @opening.with_arm(socket), @presses)
+}
+
+// How many presses would have missed with that arm, including any hits that it would have spoiled.
+pub spec fn Round.would_miss(self, socket: Socket) -> Int {
+  require @opening.can_grow(socket)
+
+  clicks(@opening.with_arm(socket), @presses)
 }
 
 // The understudy whose socket gets the next arm, as things stand.

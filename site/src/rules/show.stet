@@ -106,6 +106,16 @@ pub fn Show.advance(edit self) {
     }
   }
 
+  // Nor would one that rescues as many have left the player with fewer misses.
+  claim if @round.drummer.arms.get(before.drummer.arms.size) is some(grown) {
+    before.opening.can_grow(grown.socket) and every socket: Socket {
+      if before.opening.can_grow(socket) {
+        before.would_rescue(socket) < before.would_rescue(grown.socket)
+          or before.would_miss(socket) >= before.would_miss(grown.socket)
+      }
+    }
+  }
+
   // It's as fresh as the arm that was tried there.
   claim if @round.drummer.arms.get(before.drummer.arms.size) is some(grown) { grown.last is none }
 
