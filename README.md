@@ -24,7 +24,7 @@ To run it, with Node 22.15 or later:
 - A click takes up no hand. Holding a key down is one press.
 - A socket *would have rescued* a miss if that press comes out clean when the whole round is played again with an arm there. That includes freeing another hand for it. A hit that the replay loses isn't taken off.
 - A round is everything since the last arm grew, or the song began: the verse, the chorus, the bar of study and any pause. The warm-up and the encore don't count.
-- A tie, as when nothing was missed, goes to the socket that brings the most drums into reach, and then to the part of the kit that's shortest of hands.
+- A tie, as when nothing was missed, goes to the socket that would have left the fewest misses, then to the one that brings the most drums into reach, and then to the part of the kit that's shortest of hands.
 
 ## The rules that it keeps
 
@@ -48,8 +48,8 @@ Each proof holds for any presses at any times. Those about the page rely on Stet
 
 ### The new arm takes the socket that would have rescued the most misses
 
-- **Proved:** no open socket would have rescued more of the round's misses. A round keeps every press until an arm grows or the song starts, and the next begins with none. There are two arms at first, and one more after each pass of verse and chorus, until there are eight. No two share a socket. The counts of hits and misses are right, and so is what's recorded of each arm's rescues.
-- **Only tested:** how a tie between sockets is broken, and what two arms alone would have landed. A replay chooses among able hands as the drummer does, so that part of it is only tested too. All three are compared with a slow, plain drummer over whole random songs.
+- **Proved:** no open socket would have rescued more of the round's misses, and none that rescues as many would have left fewer. A round keeps every press until an arm grows or the song starts, and the next begins with none. There are two arms at first, and one more after each pass of verse and chorus, until there are eight. No two share a socket. The counts of hits and misses are right, and so is what's recorded of each arm's rescues.
+- **Only tested:** how a tie on both counts is broken, and what two arms alone would have landed. A replay chooses among able hands as the drummer does, so that part of it is only tested too. All three are compared with a slow, plain drummer over whole random songs.
 
 ### The rest
 

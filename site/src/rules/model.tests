@@ -78,18 +78,19 @@ fn need(hands: [Hand], socket: Socket) -> (Int, Int) {
 // Plays the round again for each open socket.
 fn study(opening: List<Hand>, presses: [Press]) -> Growth {
   missed = misses(opening, presses)
-  var trials = List<Growth>()
+  var trials = List<(Growth, Int)>()
   for socket in Socket.all {
     if opening.any(hand => hand.socket == socket) { continue }
-    var rescued = 0
-    for index, is_still_missed in misses(opening + [Hand { socket }], presses) {
-      if missed[index] and not is_still_missed { rescued += 1 }
+    var rescued = 0, spoiled = 0
+    for index, is_missed_with_arm in misses(opening + [Hand { socket }], presses) {
+      if missed[index] and not is_missed_with_arm { rescued += 1 }
+      if not missed[index] and is_missed_with_arm { spoiled += 1 }
     }
 
-    trials.push(Growth { socket, rescued, misses: missed.count(is_missed => is_missed) })
+    trials.push((Growth { socket, rescued, misses: missed.count(is_missed => is_missed) }, spoiled))
   }
 
-  trials.max_by(trial => (trial.rescued, need(opening, trial.socket)))
+  trials.max_by(((trial, spoiled)) => (trial.rescued, -spoiled, need(opening, trial.socket)))?.0
     else panic("no socket is open")
 }
 

@@ -6,7 +6,7 @@ import ./kit { Drum }
 import ./replay { clicks, replayed, rescues }
 import ./sockets { Socket }
 
-pub data Understudy { key socket: Socket, drummer: Drummer, rescued: Int }
+pub data Understudy { key socket: Socket, drummer: Drummer, rescued: Int = 0, misses: Int = 0 }
 
 pub type Round {
   // The claims say what an understudy's count means, in terms of these two.
@@ -28,6 +28,7 @@ pub type Round {
     @opening.can_grow(study.socket)
       and study.drummer == replayed(@opening.with_arm(study.socket), @presses)
       and study.rescued == rescues(@opening, @opening.with_arm(study.socket), @presses)
+      and study.misses == clicks(@opening.with_arm(study.socket), @presses)
   }
 
 pub fn Round.new(drummer: Drummer) -> Round {
@@ -35,7 +36,7 @@ pub fn Round.new(drummer: Drummer) -> Round {
 
   understudies = Socket.all
     .filter(socket => drummer.can_grow(socket))
-    .map(socket => Understudy { socket, drummer: drummer.with_arm(socket), rescued: 0 })
+    .map(socket => Understudy { socket, drummer: drummer.with_arm(socket) })
   Round { opening: drummer, presses: [], drummer, missed: [], understudies }
 }
 
@@ -58,9 +59,10 @@ pub fn Round.play(edit self, press: Press) -> Outcome {
 }
 
 fn Understudy.after(self, press: Press, is_missed: Bool) -> Understudy {
-  is_rescued = is_missed and @drummer.outcome(press) is :clean(_)
-  rescued = if is_rescued { @rescued + 1 } else { @rescued }
-  Understudy { socket: @socket, drummer: @drummer.after(press), rescued }
+  is_clean = @drummer.outcome(press) is :clean(_)
+  rescued = if is_missed and is_clean { @rescued + 1 } else { @rescued }
+  misses = if is_clean { @misses } else { @misses + 1 }
+  Understudy { socket: @socket, drummer: @drummer.after(press), rescued, misses }
 }
 
 // How many of the round's misses would have been hits, had it begun with an arm in this socket.
@@ -93,11 +95,19 @@ pub fn Round.favorite(self) -> Understudy? {
     }
   }
 
-  @understudies.max_by(study => (study.rescued, promise(@drummer, study.socket)))
+  claim if result is some(best) {
+    every socket: Socket {
+      if @opening.can_grow(socket) {
+        @would_rescue(socket) < best.rescued or @would_miss(socket) >= @would_miss(best.socket)
+      }
+    }
+  }
+
+  @understudies.max_by(study => (study.rescued, -study.misses, promise(@drummer, study.socket)))
 }
 
-// A tie goes to the socket that brings the most drums within reach, and then to the one whose
-// drums have the fewest hands to play them.
+// Of sockets that would have done equally well, the best brings the most drums within reach. After
+// that, it's the one whose drums have the fewest hands to play them.
 fn promise(drummer: Drummer, socket: Socket) -> (Int, Int) {
   drums = Drum.all.filter(drum => socket.covers(drum))
   hands = drums.map(drum => drummer.arms.count(arm => arm.socket.covers(drum)))
