@@ -78,6 +78,61 @@ test("keys at one instant are all heard, as two drums and a click", async () => 
   }
 })
 
+// Each run is a gap in milliseconds, and the keys that are pressed that far apart. Two spaces start
+// and pause the band.
+const runs = [
+  [90, ["d", "s"]],
+  [90, ["dj", "dj", "sk"]],
+  [300, [..."werewsdsfd"]],
+  [5000, ["q", "e", "djt"]],
+  [500, ["  ", "  ", "l"]],
+]
+
+test("an output that wakes plays the latest keys, and nothing that came before them", async () => {
+  const clips = await record(61, async ({ play, setAsleep, wait }) => {
+    for (const [gap, chords] of runs) {
+      await setAsleep(true)
+      for (const keys of chords) {
+        await play(keys)
+        await wait(gap)
+      }
+
+      await setAsleep(false)
+      await wait(ringOut)
+      await play(chords.at(-1))
+      await wait(ringOut)
+    }
+  })
+
+  for (const [, chords] of runs) {
+    const [woken, alone] = clips.splice(0, chords.length + 1).slice(-2)
+    const extra = woken.both.map((sample, at) => sample - alone.both[at])
+    assert(peak(alone.both) > 0.15 && peak(extra) < 0.001, `only the last of ${chords} should sound`)
+  }
+})
+
+test("a sound that waited for the output isn't cut off once it has begun", async () => {
+  const [, , tail] = await record(2, async ({ play, setAsleep, wait }) => {
+    for (const key of "eq") {
+      await setAsleep(true)
+      await play(key)
+      await setAsleep(false)
+      await wait(200)
+    }
+
+    await play("")
+  })
+
+  const [, , usual] = await record(2, async ({ play, wait }) => {
+    for (const keys of ["e", "q", ""]) {
+      await play(keys)
+      await wait(200)
+    }
+  })
+
+  assert(likeness(tail.both, usual.both) > 0.99)
+})
+
 test("the page is silent until a key is pressed, and again once its sound has ended", async () => {
   const [before, , after] = await record(8, async ({ play, wait }) => {
     for (const keys of ["", "f", ""]) {

@@ -10,11 +10,12 @@ function installTape(seconds, sampleRate) {
   const { start } = AudioBufferSourceNode.prototype
   const timers = new Map()
   let context, rendered, now = 0, lastTimer = 0, sounds = 0, buffers = 0
+  let isAsleep = false, slept = 0
 
   window.AudioContext = function () {
     context = new OfflineAudioContext(2, seconds * sampleRate, sampleRate)
     return Object.defineProperties(context, {
-      state: { value: "running" },
+      state: { get: () => (isAsleep ? "suspended" : "running") },
       resume: { value: async () => {} },
     })
   }
@@ -40,14 +41,17 @@ function installTape(seconds, sampleRate) {
 
   // Web Audio renders 128 frames at a time, and can pause only between those.
   async function rollTo(time) {
+    if (isAsleep) slept += time - now
     now = time
-    const target = Math.floor((time / 1000) * sampleRate / 128) * 128
+    const target = Math.floor(((time - slept) / 1000) * sampleRate / 128) * 128
     if (target > frame()) await Promise.all([context.suspend((target - 0.5) / sampleRate), roll()])
   }
 
   window.tape = {
     mark: () => ({ frame: frame(), sounds }),
     buffersMade: () => buffers,
+    // While the output is asleep the page goes on, but the sound and the tape stand still.
+    setAsleep: value => (isAsleep = value),
     // The sound goes on, but the page is too busy to run its timers.
     stall: ms => rollTo(now + ms),
     async wait(ms) {
@@ -71,8 +75,9 @@ function installTape(seconds, sampleRate) {
   }
 }
 
-// Runs `steps`, which can `wait(ms)`, `stall(ms)`, and `play(keys, ms)` at one instant. For each
-// `play`, this returns up to `ms` of both channels, and how many sounds began before the next.
+// Runs `steps`, which can `wait(ms)`, `stall(ms)`, `setAsleep(value)`, and `play(keys, ms)` at one
+// instant. For each `play`, this returns up to `ms` of both channels, and how many sounds began
+// before the next.
 export function record(seconds, steps) {
   return withPage(`(${installTape})(${seconds}, ${sampleRate})`, async page => {
     const takes = []
@@ -80,6 +85,7 @@ export function record(seconds, steps) {
       page,
       wait: ms => page.evaluate(`tape.wait(${ms})`),
       stall: ms => page.evaluate(`tape.stall(${ms})`),
+      setAsleep: value => page.evaluate(`tape.setAsleep(${value})`),
       async play(keys, ms = 150) {
         takes.push({ keys, ms, ...(await page.evaluate("tape.mark()")) })
         for (const key of keys) await page.press(key)
