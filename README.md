@@ -34,7 +34,8 @@ Each proof holds for any presses at any times. Those about the page rely on Stet
 
 - **Proved:** a press asks the speaker for exactly one sound, and nothing else asks it for a drum. It's the drum if a free hand can reach, and otherwise the click. Whenever the speaker picks a voice for that sound, it picks the matching one.
 - **Only tested:** that a key, a mouse or a finger makes one press, and everything after the voice is picked. A recording of Web Audio's output shows that each of the twenty drums and the click is heard once, begins within 1 ms and speaks within 5. Other tests show that the samples are ready in advance, and that a first press wakes the browser's audio.
-- **Not checked:** the delay that the browser and the device add, and whether it sounds good. A touch screen may hold the very first sound until the finger lifts, and a press in the page's first moments may wait for its samples to be made.
+- **Not kept** while the browser has the audio asleep, as a touch screen does until the first finger lifts. Only the last 80 ms of presses are heard when it wakes, so that one hand's drums don't all sound at once, and that's only tested. A press in the page's first moments may also wait for its samples to be made.
+- **Not checked:** the delay that the browser and the device add, and whether it sounds good.
 
 ### No hand hits two drums at once
 

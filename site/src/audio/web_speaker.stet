@@ -11,11 +11,18 @@ const volume = 0.55
 // The limiter's curve covers signals of up to this many times full scale.
 const headroom = 4.0
 
+// Sounds this close together are one chord. It's less than a stroke, so no hand has two of them.
+const longest_chord = 80ms
+
 type Voice = drum(Drum) | click | band(Instrument)
 
 data Output { context: AudioContext, input: GainNode }
 
+// A sound that was started while the output was asleep, with its clock stopped at `audio_time`.
+data Waiting { source: AudioBufferSourceNode, asked_at: MonotonicTime, audio_time: F64 }
+
 var output: Output? = none
+var waiting: List<Waiting> = []
 var buffers = Map<Voice, AudioBuffer>()
 
 pub data WebSpeaker {}
@@ -44,18 +51,38 @@ fn start(sound: Sound) {
   panner = StereoPannerNode(context, pan: F64(drum.place.x) / 1100.0)
   source.connect(panner)
   panner.connect(input)
-  source.start()
+  launch(context, source)
 }
 
 fn schedule(note: Note, delay_ms: Int) {
   Output { context, input } = @output else return
 
-  // A context that's suspended would save up the notes, and play them all together.
+  // A delay can't be timed while the output's clock is stopped.
   if context.state != :running and delay_ms > 0 { return }
   cents = (note.pitch - note.instrument.home) * 100
   source = AudioBufferSourceNode(context, buffer: buffer_for(:band(note.instrument)), detune: cents)
   source.connect(input)
-  source.start(context.current_time + F64(delay_ms) / 1000.0)
+  launch(context, source, at: context.current_time + F64(delay_ms) / 1000.0)
+}
+
+// An output that's asleep saves up its sounds, and plays them all together when it wakes. So only
+// the latest chord is left waiting.
+fn launch(context: AudioContext, source: AudioBufferSourceNode, at: F64 = 0.0) {
+  source.start(at)
+  if context.state == :running { return }
+
+  (now, audio_time) = (Clock.monotonic(), context.current_time)
+  for earlier in replace(edit @waiting, []) {
+    has_begun = earlier.audio_time < audio_time
+    if has_begun { continue }
+    if now - earlier.asked_at > longest_chord {
+      earlier.source.stop()
+    } else {
+      @waiting.push(earlier)
+    }
+  }
+
+  @waiting.push(Waiting { source, asked_at: now, audio_time })
 }
 
 action switch_on() {
