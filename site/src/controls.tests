@@ -144,6 +144,19 @@ test "the band is quiet while it's switched off or paused" {
   expect played > 1 and band_pitches().size == played and tab.is_checked("Band")
 }
 
+test "the count-in has four beats, though it's paused around the second" {
+  tab = start_song()
+  for playing in [420ms, 180ms] {
+    wait(playing)
+    tab.press("space")
+    wait(1s)
+    tab.press("space")
+  }
+
+  wait(1100ms)
+  expect band_pitches() == [83, 76, 76, 76]
+}
+
 test "the demo drums and misses as a person would, until they take over its arms" {
   tab = open_tab("/")
   tab.set_frame_rate(4)
