@@ -1,6 +1,8 @@
 import test_tabs { BrowserTab, css, open_tab, wait }
+import ./audio/band
 import ./audio/speaker { Speaker }
 import ./helpers { SilentSpeaker, heard, play_slowly, start_song }
+import ./rules/song
 
 with test_tabs, Speaker = SilentSpeaker {}
 
@@ -155,6 +157,20 @@ test "the count-in has four beats, though it's paused around the second" {
 
   wait(1100ms)
   expect band_pitches() == [83, 76, 76, 76]
+}
+
+test "the band plays each note of its tune once, however it's paused" (gaps: [u8; 12]) {
+  tab = start_song()
+  wait(1900ms)
+  for gap in gaps {
+    wait(Duration.from_ms(gap))
+    tab.press("space")
+  }
+
+  wait(1s)
+  played = Speaker.accompany.calls.map(call => call.args.note)
+  tune = List.filled_by(48, step => song.position(song.Step(step))).flat_map(band.notes_at)
+  expect played.size >= 10 and played == tune[..played.size]
 }
 
 test "the demo drums and misses as a person would, until they take over its arms" {
