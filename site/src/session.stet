@@ -20,6 +20,9 @@ pub var has_band = true
 pub var is_demo = false
 var songs_started = 0
 
+// The band has been given its notes for this many steps of the song.
+var steps_cued = 0
+
 pub live is_playing = @show.phase is :song(_) and not @is_paused
 pub live section = @show.position().map(position => position.section())
 
@@ -86,6 +89,7 @@ pub fn start(as_demo: Bool = false) {
   @is_paused = false
   @is_demo = as_demo
   @songs_started += 1
+  @steps_cued = 0
 }
 
 // The song goes on from where the demo had got to, with the arms that it's grown.
@@ -122,6 +126,8 @@ fn cue_band(steps_ahead: Int, delay_ms: Int) {
   if not @has_band { return }
   :song(current) = @show.phase else return
   step = Step.of(current + steps_ahead) else return
+  if step < @steps_cued { return }
+  @steps_cued = step + 1
   for note in band.notes_at(song.position(step)) { Speaker.accompany(note, delay_ms) }
 }
 
