@@ -98,3 +98,12 @@ test "a new arm springs out from nothing to its full size" {
   wait(1s)
   expect (tab.attribute(css("g:has(> #arm-left_ribs)"), "transform") else "").ends_with("scale(1)")
 }
+
+test "a new arm's ring fades away, even in a pause" {
+  tab = start_song()
+  wait(20s)
+  expect tab.attribute(css(".fanfare"), "opacity") == "1"
+  tab.press("space")
+  wait(10s)
+  expect tab.attribute(css(".fanfare"), "opacity") == "0"
+}
