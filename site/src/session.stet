@@ -2,14 +2,12 @@
 import ./audio/band
 import ./audio/speaker { Sound, Speaker }
 import ./demo
+import ./picture/timing { settle_ms }
 import ./rules/arm { Arm, Millis, Press }
 import ./rules/drummer { Drummer, Outcome }
 import ./rules/kit { Drum }
 import ./rules/show { Show }
 import ./rules/song { Step, step_ms }
-
-// Nothing in the picture moves for longer than this after whatever set it off.
-const settle_ms = 900
 
 // `hand_was` is the arm that made a clean hit, as it was just before.
 pub data Stroke { key id: Int, press: Press, outcome: Outcome, hand_was: Arm? }
