@@ -9,6 +9,9 @@ import ./rules/kit { Drum }
 import ./rules/show { Show }
 import ./rules/song { Step, step_ms }
 
+// What a press leaves in the picture has gone after this long.
+const trace_ms = 900
+
 // `hand_was` is the arm that made a clean hit, as it was just before.
 pub data Stroke { key id: Int, press: Press, outcome: Outcome, hand_was: Arm? }
 
@@ -147,8 +150,8 @@ task pause_when_hidden {
 
 fn read_clock() {
   @now = Millis(Clock.monotonic_micros() / 1000)
-  settled = Int(@now) - settle_ms
-  @strokes.retain(stroke => stroke.press.time > settled)
+  faded = Int(@now) - trace_ms
+  @strokes.retain(stroke => stroke.press.time > faded)
 }
 
 // This stops once the picture has settled, so that an idle page draws no frames.

@@ -1,5 +1,5 @@
 // Nothing in the picture moves for longer than this after whatever set it off.
-pub const settle_ms = 900
+pub const settle_ms = 1900
 
 // This goes from 0 to 1 as `age` goes from `start` to `end`, easing in and out.
 pub fn ease(age: Int, start: Int, end: Int) -> F64 {
