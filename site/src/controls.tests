@@ -159,11 +159,12 @@ test "the count-in has four beats, though it's paused around the second" {
   expect band_pitches() == [83, 76, 76, 76]
 }
 
-test "the band plays each note of its tune once, however it's paused" (gaps: [u8; 12]) {
+test "the band plays each note of its tune once, however it's paused" {
+  (playing, paused) = (each(0ms, 60ms, 124ms, 125ms, 190ms, 255ms), each(0ms, 200ms))
   tab = start_song()
   wait(1900ms)
-  for gap in gaps {
-    wait(Duration.from_ms(gap))
+  for turn in 0..12 {
+    wait(if turn % 2 == 0 { playing } else { paused })
     tab.press("space")
   }
 
