@@ -1,11 +1,11 @@
 // Nothing in the picture moves for longer than this after whatever set it off.
 pub const settle_ms = 1900
 
-// This goes from 0 to 1 as `age` goes from `start` to `end`, easing in and out.
-pub fn ease(age: Int, start: Int, end: Int) -> F64 {
-  // Frames stop after that, so a longer movement would freeze partway.
-  proved require end <= settle_ms
+// Frames stop after that, so a movement that ended later would freeze partway.
+pub type Ending = Int where 0 <= it <= settle_ms
 
+// This goes from 0 to 1 as `age` goes from `start` to `end`, easing in and out.
+pub fn ease(age: Int, start: Int, end: Ending) -> F64 {
   share = (F64(age - start) / F64(end - start)).clamp(0.0, 1.0)
   share * share * (3.0 - 2.0 * share)
 }
