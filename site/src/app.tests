@@ -115,3 +115,22 @@ test "the whole kit and the main button fit a phone, either way up, and a laptop
     expect box.y >= 0.0 and box.y + box.height <= F64(height)
   }
 }
+
+test "the drums stay under a phone's fingers as the encore begins" {
+  set_time_limit(120s)
+  tab = open_tab("/")
+  tab.set_frame_rate(4)
+  tab.resize(360, 700)
+  tab.press("space")
+  targets = tab.bounding_boxes(css(".target"))
+  wait(141s)
+  expect tab.bounding_boxes(css(".target")) == targets
+}
+
+test "the caption fits a small phone that's turned sideways" {
+  tab = open_tab("/")
+  tab.resize(568, 320)
+  tab.click("Watch a demo")
+  words = tab.bounding_box(css(".caption p"))
+  expect words.y + words.height <= 320.0
+}
