@@ -1,4 +1,4 @@
-import test_tabs { BrowserTab, css, open_tab, wait }
+import test_tabs { BoundingBox, BrowserTab, css, open_tab, wait }
 import ./audio/speaker { Sound, Speaker }
 import ./helpers { SilentSpeaker, heard }
 import ./rules/kit { Drum }
@@ -116,21 +116,37 @@ test "the whole kit and the main button fit a phone, either way up, and a laptop
   }
 }
 
-test "the drums stay under a phone's fingers as the encore begins" {
-  set_time_limit(120s)
-  tab = open_tab("/")
-  tab.set_frame_rate(4)
-  tab.resize(360, 700)
-  tab.press("space")
-  targets = tab.bounding_boxes(css(".target"))
-  wait(141s)
-  expect tab.bounding_boxes(css(".target")) == targets
+const windows: List<(Int, Int)> = [
+  (320, 568), (360, 700), (568, 320), (667, 375), (740, 360), (920, 600), (1110, 700),
+]
+
+// Checks that the footer's parts are in the window and clear of each other, and finds the kit.
+fn kit_in(tab: BrowserTab, width: Int, height: Int) -> BoundingBox {
+  tab.resize(width, height)
+  parts = tab.bounding_boxes(css(".timeline, .credits li > *, .caption > *, .buttons > *"))
+  for index, box in parts {
+    expect box.x >= 0.0 and box.x + box.width <= F64(width) and box.y + box.height <= F64(height)
+    expect not parts[..index].any(other => other.overlaps(box))
+  }
+
+  tab.bounding_box(css("#stage"))
 }
 
-test "the caption fits a small phone that's turned sideways" {
+test "the footer fits, and never moves the kit, from the warm-up to the encore" {
+  set_time_limit(240s)
   tab = open_tab("/")
-  tab.resize(568, 320)
+  tab.set_frame_rate(4)
+  kits = windows.map(((width, height)) => kit_in(tab, width, height))
+
+  // The demo has the most buttons. This sees its count-in, a verse, a chorus and a new arm.
   tab.click("Watch a demo")
-  words = tab.bounding_box(css(".caption p"))
-  expect words.y + words.height <= 320.0
+  for time in [1s, 2s, 12s, 6s] {
+    wait(time)
+    expect windows.map(((width, height)) => kit_in(tab, width, height)) == kits
+  }
+
+  tab.click("Take over")
+  wait(2m)
+  expect tab.count(css(".credits li")) == 6
+  expect windows.map(((width, height)) => kit_in(tab, width, height)) == kits
 }
