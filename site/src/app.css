@@ -45,3 +45,9 @@ h1 span + span { color: var(--pink); font-size: 1.3em; }
   header { padding: 1.2rem; }
   .turn-hint { display: block; }
 }
+
+/* On a short phone the title would cover the cymbals. */
+@media (orientation: portrait) and (max-height: 660px) {
+  h1 { font-size: 1.1rem; }
+  header { padding: 0.6rem; }
+}

@@ -35,6 +35,14 @@ kbd { border: 0; background: #1b0e3022; color: inherit; }
   button :global(svg) { display: none; }
 }
 
+@media (orientation: landscape) and (max-width: 730px) {
+  h2 { font-size: 0.8rem; }
+  p { font-size: 0.7rem; }
+  .buttons { gap: 0.3rem; }
+  button { width: 3.9rem; padding: 0; font-size: 0.72rem; line-height: 1.2; white-space: normal; }
+  #play { min-width: 5rem; }
+}
+
 @media (orientation: portrait) {
   footer { grid-template-columns: minmax(0, 1fr); padding: 0.8rem; font-size: 0.9rem; }
   .caption { height: 5.5rem; }

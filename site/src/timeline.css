@@ -1,4 +1,5 @@
-.timeline, .credits { grid-column: 1 / -1; display: flex; align-items: center; gap: 0.3rem; }
+/* These have one height, so that the drums don't move as the encore begins. */
+.timeline, .credits { grid-column: 1 / -1; display: flex; align-items: center; gap: 0.3rem; height: 1.5rem; }
 
 /* The paler stretch of each pass is its chorus. */
 .pass {
@@ -25,9 +26,16 @@
 .grown { color: var(--ink); }
 
 .credits { justify-content: space-between; margin: 0; padding: 0; color: var(--lilac); font-size: 0.75rem; line-height: 1; }
-.credits li { display: flex; align-items: center; gap: 0.4rem; margin: 0; }
+.credits li { display: flex; align-items: center; gap: 0.4rem; margin: 0; white-space: nowrap; }
 .credits b { display: block; color: var(--cream); }
 
+@media (max-width: 900px) {
+  .credits { column-gap: 0; font-size: 0.7rem; }
+  .credits li { gap: 0.2rem; }
+  .rescued { display: none; }
+}
+
 @media (max-width: 560px) {
-  .credits { display: grid; grid-template-columns: 1fr 1fr; }
+  .timeline, .credits { height: 3.2rem; }
+  .credits { display: grid; grid-template-columns: repeat(3, auto); }
 }

@@ -25,7 +25,7 @@ pub view Credits(growths: List<Growth>) {
           if growth.misses == 0 {
             " no misses"
           } else {
-            " {growth.rescued} of {growth.misses} rescued"
+            " {growth.rescued} of {growth.misses}" <span class="rescued">" rescued"</span>
           }
         </div>
       </li>
