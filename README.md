@@ -32,15 +32,15 @@ Each proof holds for any presses at any times. Those about the page rely on Stet
 
 ### Each press makes exactly one immediate sound
 
-- **Proved:** a press asks the speaker for exactly one sound, and nothing else asks it for a drum. It's the drum if a free hand can reach, and otherwise the click. Whenever the speaker picks a voice for that sound, it picks the matching one.
-- **Only tested:** that a key, a mouse or a finger makes one press, and everything after the voice is picked. A recording of Web Audio's output shows that each of the twenty drums and the click is heard once, begins within 1 ms and speaks within 5. Other tests show that the samples are ready in advance, and that a first press wakes the browser's audio.
+- **Proved:** a press asks the speaker for exactly one sound, and nothing else asks it for a drum. The song's steps make no presses, except in the demo. The sound is the drum if a free hand can reach, and otherwise the click. Whenever the speaker picks a voice for that sound, it picks the matching one.
+- **Only tested:** that a key, a mouse or a finger makes one press, that no other control makes any, and everything after the voice is picked. A recording of Web Audio's output shows that each of the twenty drums and the click is heard once, begins within 1 ms and speaks within 5. Other tests show that the samples are ready in advance, and that a first press wakes the browser's audio.
 - **Not kept** while the browser has the audio asleep, as a touch screen does until the first finger lifts. Only the last 80 ms of presses are heard when it wakes, so that one hand's drums don't all sound at once, and that's only tested. A press in the page's first moments may also wait for its samples to be made.
 - **Not checked:** the delay that the browser and the device add, and whether it sounds good.
 
 ### No hand hits two drums at once
 
-- **Proved:** any two hits by one hand are at least 90 ms apart, whatever presses, new arms and restarts come between them. A press's time is read from the clock during that press. An arm that grows back after starting over took it away is a new hand, and it takes a whole pass of the song to grow.
-- **Only tested:** that a pass lasts 20 seconds, and that no button swaps the drummer for a fresh one.
+- **Proved:** any two hits by one hand are at least 90 ms apart, whatever presses, new arms and restarts come between them. A press's time is read from the clock during that press. An arm that grows back after starting over took it away is a new hand, and it takes a whole pass of the song to grow. The page makes a fresh show in just one function, and only the song's clock moves it on.
+- **Only tested:** that a pass lasts 20 seconds, and that no button calls that function or puts back an old copy of the show.
 
 ### A glancing click happens only when no free hand can reach
 

@@ -8,11 +8,18 @@ import ./stage { Stage }
 
 with Speaker = WebSpeaker {}
 
-// No drum sounds unless it's been pressed.
+// No drum sounds unless it's been pressed, by a person or by the demo.
 claim never uses Speaker.play except [session.press]
 
 // Nor does a hand move, or a miss count.
 claim never uses Show.play except [session.press]
+
+// Only the song's clock brings an arm nearer, and only starting the song takes one away.
+claim never uses Show.advance except [session.keep_time]
+claim never uses Show.start except [session.start]
+
+// A fresh show would free every hand, and forget every miss.
+claim never uses Show.new except [session.first_show]
 
 task prepare_sounds { Speaker.prepare() }
 

@@ -15,7 +15,10 @@ const trace_ms = 900
 // `hand_was` is the arm that made a clean hit, as it was just before.
 pub data Stroke { key id: Int, press: Press, outcome: Outcome, hand_was: Arm? }
 
-pub var show = Show()
+// This has a name so that app.stet can claim that nothing else makes a show.
+fn first_show() -> Show { Show() }
+
+pub var show = first_show()
 pub var is_paused = false
 pub var has_band = true
 pub var is_demo = false
@@ -133,6 +136,9 @@ fn cue_band(steps_ahead: Int, delay_ms: Int) {
 }
 
 fn advance() {
+  // The song presses no drum by itself, except in the demo.
+  claim if not old @is_demo { press never called }
+
   arms_grown = @show.growths.size
   @show.advance()
   if @show.growths.size > arms_grown { @grown_at = @now }
