@@ -4,6 +4,14 @@ Finger-drum on a kit of twenty drums and cymbals, played by a cartoon drummer wh
 
 It's written in Stet, whose pages are experimental. It has only been tried in Chromium.
 
+## Open questions for the owner
+
+1. **Should the hits that a new arm would spoil count against it?** The spec asks both for the socket that rescues the most misses and for the one that helps most, and they can differ. On a fast pattern, a socket that rescues 21 of 24 misses and spoils 20 hits beats one that rescues 12 and spoils none, and the caption tells only of the 21. Today the most rescues win. The alternative is to choose the socket that leaves the fewest misses.
+2. **Should a touch screen begin with "Tap to start"?** Browsers allow no sound until a finger has lifted. Today the kit takes presses from the start, so the first tap sounds late, and fingers that landed well before it aren't heard. An opening tap would make every press immediate.
+3. **On a page that stalls, when did a press happen?** Today it's when the page handles it. So a stall can squeeze two well-spaced presses together, and make the second a miss. Going by each key's own time would be fairer, but one hand could then be heard on two drums at once.
+4. **Should a grown drummer be kept?** Today a reload, Start over, Play again and Watch a demo each drop the arms without asking. Space means Play again as soon as the song ends.
+5. **Should eight arms always reach the whole kit?** Today the misses alone decide. So someone who plays only the floor can end with the splash out of reach, while the caption says "Hit everything!"
+
 ## Playing
 
 - **Q to P** play what hangs overhead, and **A to ;** what stands on the floor. A mouse or fingers work too. For a beat, try D, F and J. Keys go by position, and are labeled as on a QWERTY keyboard.
@@ -19,10 +27,10 @@ To run it, with Node 22.15 or later:
 
 ## How the drummer decides
 
-- A hand is *free* 90 ms after its last stroke. It can *reach* a drum that's inside its arm's circle, if it has had time to travel there from its last drum.
+- A hand is *free* 90 ms after its last stroke. It can *reach* a drum that's inside its arm's circle, if it has had time to travel there from its last drum. The circle is centered out on the arm's own side, and not on its socket.
 - Of the free hands that can reach, the least awkward one plays. Awkwardness adds up the distance, the strain of recent strokes and the arms that it would cross. So crossed elbows are avoided, but are never a reason to refuse a hit.
 - A click takes up no hand. Holding a key down is one press.
-- A socket *would have rescued* a miss if that press comes out clean when the whole round is played again with an arm there. That includes freeing another hand for it. A hit that the replay loses isn't taken off.
+- A socket *would have rescued* a miss if that press comes out clean when the whole round is played again with an arm there. That includes freeing another hand for it. A hit that the replay spoils counts only in a tie.
 - A round is everything since the last arm grew, or the song began: the verse, the chorus, the bar of study and any pause. The warm-up and the encore don't count.
 - A tie, as when nothing was missed, goes to the socket that would have left the fewest misses, then to the one that brings the most drums into reach, and then to the part of the kit that's shortest of hands.
 
@@ -39,7 +47,7 @@ Each proof holds for any presses at any times. Those about the page rely on Stet
 
 ### No hand hits two drums at once
 
-- **Proved:** any two hits by one hand are at least 90 ms apart, whatever presses, new arms and restarts come between them. A press's time is read from the clock during that press. An arm that grows back after starting over took it away is a new hand, and it takes a whole pass of the song to grow. The page makes a fresh show in just one function, and only the song's clock moves it on.
+- **Proved:** any two hits by one hand are at least 90 ms apart, whatever presses, new arms and restarts come between them. A press's time is read from the clock during that press, in whole milliseconds, so this is about when hits are judged and not when they're heard. An arm that grows back after starting over took it away is a new hand, and it takes a whole pass of the song to grow. The page makes a fresh show in just one function, and only the song's clock moves it on.
 - **Only tested:** that a pass lasts 20 seconds, and that no button calls that function or puts back an old copy of the show.
 
 ### A glancing click happens only when no free hand can reach
