@@ -4,20 +4,13 @@ Finger-drum on a kit of twenty drums and cymbals, played by a cartoon drummer wh
 
 It's written in Stet, whose pages are experimental. It has only been tried in Chromium.
 
-## Open questions for the owner
-
-1. **Should the hits that a new arm would spoil count against it?** The spec asks both for the socket that rescues the most misses and for the one that helps most, and they can differ. On a fast pattern, a socket that rescues 21 of 24 misses and spoils 20 hits beats one that rescues 12 and spoils none, and the caption tells only of the 21. Today the most rescues win. The alternative is to choose the socket that leaves the fewest misses.
-2. **Should a touch screen begin with "Tap to start"?** Browsers allow no sound until a finger has lifted. Today the kit takes presses from the start, so the first tap sounds late, and fingers that landed well before it aren't heard. An opening tap would make every press immediate.
-3. **On a page that stalls, when did a press happen?** Today it's when the page handles it. So a stall can squeeze two well-spaced presses together, and make the second a miss. Going by each key's own time would be fairer, but one hand could then be heard on two drums at once.
-4. **Should a grown drummer be kept?** Today a reload, Start over, Play again and Watch a demo each drop the arms without asking. Space means Play again as soon as the song ends.
-5. **Should eight arms always reach the whole kit?** Today the misses alone decide. So someone who plays only the floor can end with the splash out of reach, while the caption says "Hit everything!"
-
 ## Playing
 
 - **Q to P** play what hangs overhead, and **A to ;** what stands on the floor. A mouse or fingers work too. For a beat, try D, F and J. Keys go by position, and are labeled as on a QWERTY keyboard.
 - **Space** starts and pauses the song, which has seven choruses and lasts 2:20. The **Band** switch silences the backing, and leaving the tab pauses it.
 - **Miss on purpose.** Dim drums are out of reach so far. Buds swell on the sockets that would have helped, so your misses decide the drummer's shape.
 - **Watch a demo** plays for you, by the same rules. **Take over** keeps the arms that it's grown.
+- **Only starting afresh takes arms away.** A reload, Start over, Play again and Watch a demo drop them without asking. An arm that grows back is a new hand.
 
 To run it, with Node 22.15 or later:
 
@@ -30,7 +23,10 @@ To run it, with Node 22.15 or later:
 - A hand is *free* 90 ms after its last stroke. It can *reach* a drum that's inside its arm's circle, if it has had time to travel there from its last drum. The circle is centered out on the arm's own side, and not on its socket.
 - Of the free hands that can reach, the least awkward one plays. Awkwardness adds up the distance, the strain of recent strokes and the arms that it would cross. So crossed elbows are avoided, but are never a reason to refuse a hit.
 - A click takes up no hand. Holding a key down is one press.
-- A socket *would have rescued* a miss if that press comes out clean when the whole round is played again with an arm there. That includes freeing another hand for it. A hit that the replay spoils counts only in a tie.
+- A press happens when the page handles it, even after a stall. So a stall can squeeze two presses together, and make the second a miss.
+- A socket *would have rescued* a miss if that press comes out clean when the whole round is played again with an arm there. That includes freeing another hand for it.
+- The most rescues win. A hit that the replay spoils counts only in a tie.
+- The misses alone place the arms, even if that leaves a drum out of reach.
 - A round is everything since the last arm grew, or the song began: the verse, the chorus, the bar of study and any pause. The warm-up and the encore don't count.
 - A tie, as when nothing was missed, goes to the socket that would have left the fewest misses, then to the one that brings the most drums into reach, and then to the part of the kit that's shortest of hands.
 
@@ -42,7 +38,8 @@ Each proof holds for any presses at any times. Those about the page rely on Stet
 
 - **Proved:** a press asks the speaker for exactly one sound, and nothing else asks it for a drum. The song's steps make no presses, except in the demo. The sound is the drum if a free hand can reach, and otherwise the click. Whenever the speaker picks a voice for that sound, it picks the matching one.
 - **Only tested:** that a key, a mouse or a finger makes one press, that no other control makes any, and everything after the voice is picked. A recording of Web Audio's output shows that each of the twenty drums and the click is heard once, begins within 1 ms and speaks within 5. Other tests show that the samples are ready in advance, and that a first press wakes the browser's audio.
-- **Not kept** while the browser has the audio asleep, as a touch screen does until the first finger lifts. Only the last 80 ms of presses are heard when it wakes, so that one hand's drums don't all sound at once, and that's only tested. A press in the page's first moments may also wait for its samples to be made.
+- **Not kept** while the browser has the audio asleep, as a touch screen does until the first finger lifts. Only the last 80 ms of presses are heard when it wakes, so that one hand's drums don't all sound at once, and that's only tested.
+- **A limit:** a press in the page's first moments may wait for its samples to be made.
 - **Not checked:** the delay that the browser and the device add, and whether it sounds good.
 
 ### No hand hits two drums at once

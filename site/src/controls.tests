@@ -32,6 +32,22 @@ test "the chorus's misses are studied, and the new arm can play what was missed"
   expect heard().last() == :hit(:gong)
 }
 
+test "the most rescues win, though that arm would have spoiled a hit" {
+  tab = start_song()
+  wait(5s)
+  for key in ["q", "f", "i", "a"] {
+    tab.press(key)
+    wait(125ms)
+  }
+
+  expect heard() == [:click(:gong), :hit(:snare), :hit(:ride), :click(:taiko)]
+
+  // The left back would have rescued one, and spoiled none.
+  wait(15s)
+  expect caption_of(tab)
+    == ["One more arm, at the left ribs!", "It would have rescued 2 of 2 misses."]
+}
+
 test "the warm-up's misses are forgotten, and an arm grows even with none" {
   tab = open_tab("/")
   tab.set_frame_rate(4)
