@@ -15,6 +15,7 @@ function watchSounds() {
     constructor(options) {
       super(options)
       this.suspend()
+      window.output = this
       window.latencyHint = options?.latencyHint ?? "interactive"
     }
   }
@@ -28,48 +29,74 @@ function watchSounds() {
   }
 }
 
-async function middleOf(page, drum) {
-  const box = await page.evaluate(
-    `document.querySelector("#drum-${drum}").getBoundingClientRect().toJSON()`,
-  )
-  return { x: box.x + box.width / 2, y: box.y + box.height / 2 }
+const asksForTap = `document.body.innerText.includes("Tap to wake the kit")`
+const playLabel = `document.querySelector("#play").innerText`
+const hands = `[...document.querySelectorAll(".stick")].map(stick => stick.getAttribute("d"))`
+
+const onDesktop = steps => withPage(`(${watchSounds})()`, steps)
+const onTouchScreen = steps => withPage(`(${watchSounds})()`, steps, { hasTouchScreen: true })
+
+// Once the output has run for a while, anything that was waiting for it has begun.
+async function untilAwake(page) {
+  const asleepAt = await page.evaluate("output.currentTime")
+  await page.until(`output.currentTime > ${asleepAt + 0.2} && !${asksForTap}`)
+}
+
+async function assertHeard(page, count) {
+  await page.until(`sounds.finished >= ${count}`)
+  assert.deepEqual(await page.evaluate("sounds"), { started: count, finished: count, stopped: 0 })
 }
 
 const firstPresses = {
   key: page => page.press("f"),
-  async click(page) {
-    const click = { ...(await middleOf(page, "snare")), button: "left", clickCount: 1 }
-    await page.send("Input.dispatchMouseEvent", { type: "mousePressed", ...click })
-    await page.send("Input.dispatchMouseEvent", { type: "mouseReleased", ...click })
-  },
-  async tap(page) {
-    const finger = await middleOf(page, "snare")
-    await page.send("Input.dispatchTouchEvent", { type: "touchStart", touchPoints: [finger] })
-    await page.send("Input.dispatchTouchEvent", { type: "touchEnd", touchPoints: [] })
-  },
+  click: async page => page.click(await page.middleOf("#drum-snare")),
 }
 
 for (const [name, press] of Object.entries(firstPresses)) {
   test(`the very first ${name} is played, on an output with the shortest delay`, () =>
-    withPage(`(${watchSounds})()`, async page => {
+    onDesktop(async page => {
+      assert(!(await page.evaluate(asksForTap)))
       await press(page)
-      await page.until("sounds.finished > 0")
-      assert.deepEqual(await page.evaluate("sounds"), { started: 1, finished: 1, stopped: 0 })
+      await assertHeard(page, 1)
       assert.equal(await page.evaluate("latencyHint"), "interactive")
     }))
 }
 
-test("fingers that land one by one don't all sound together at the first lift", () =>
-  withPage(`(${watchSounds})()`, async page => {
-    // Only the left hand can reach these.
-    const touchPoints = []
-    for (const [id, drum] of ["crash", "china", "floor_tom"].entries()) {
-      touchPoints.push({ ...(await middleOf(page, drum)), id })
-      await page.send("Input.dispatchTouchEvent", { type: "touchStart", touchPoints })
+test("fingers that land on a sleeping kit only wake it, and the next is heard as it lands", () =>
+  onTouchScreen(async page => {
+    assert(await page.evaluate(asksForTap))
+    const atRest = await page.evaluate(hands)
+    const fingers = []
+    for (const drum of ["kick", "snare", "hi_hat"]) {
+      fingers.push(await page.middleOf(`#drum-${drum}`))
+      await page.touch(...fingers)
+      assert.deepEqual(await page.evaluate(hands), atRest)
       await sleep(500)
     }
 
-    await page.send("Input.dispatchTouchEvent", { type: "touchEnd", touchPoints: [] })
-    await page.until("sounds.finished + sounds.stopped === 3")
-    assert.deepEqual(await page.evaluate("sounds"), { started: 3, finished: 1, stopped: 2 })
+    await page.lift()
+    await untilAwake(page)
+    await assertHeard(page, 0)
+    assert.match(await page.evaluate(playLabel), /Start the song/)
+
+    await page.touch(await page.middleOf("#drum-snare"))
+    await assertHeard(page, 1)
+    await page.lift()
+    await sleep(500)
+    await assertHeard(page, 1)
+  }))
+
+test("one quick tap on a drum wakes the kit, and sounds nothing", () =>
+  onTouchScreen(async page => {
+    await page.tap(await page.middleOf("#drum-snare"))
+    await untilAwake(page)
+    await assertHeard(page, 0)
+  }))
+
+test("the first tap on the button starts the song, and wakes the kit", () =>
+  onTouchScreen(async page => {
+    assert(await page.evaluate(asksForTap))
+    await page.tap(await page.middleOf("#play"))
+    await untilAwake(page)
+    assert.match(await page.evaluate(playLabel), /Pause/)
   }))

@@ -67,10 +67,39 @@ class Page {
       await this.send("Input.dispatchKeyEvent", { type, key, code })
     }
   }
+
+  async middleOf(selector) {
+    const box = await this.evaluate(
+      `document.querySelector("${selector}").getBoundingClientRect().toJSON()`,
+    )
+    return { x: box.x + box.width / 2, y: box.y + box.height / 2 }
+  }
+
+  async click(point, pointerType = "mouse") {
+    for (const type of ["mousePressed", "mouseReleased"]) {
+      const event = { ...point, type, pointerType, button: "left", clickCount: 1 }
+      await this.send("Input.dispatchMouseEvent", event)
+    }
+  }
+
+  // Any of these fingers that aren't down yet land.
+  touch(...fingers) {
+    const touchPoints = fingers.map((finger, id) => ({ ...finger, id }))
+    return this.send("Input.dispatchTouchEvent", { type: "touchStart", touchPoints })
+  }
+
+  lift() {
+    return this.send("Input.dispatchTouchEvent", { type: "touchEnd", touchPoints: [] })
+  }
+
+  async tap(finger) {
+    await this.touch(finger)
+    await this.lift()
+  }
 }
 
 // Runs `steps` on the page in a new browser. The script `prelude` runs before the page's own.
-export async function withPage(prelude, steps) {
+export async function withPage(prelude, steps, { hasTouchScreen = false } = {}) {
   const server = await serve(process.env.SITE)
   const profile = await mkdtemp(join(tmpdir(), "listen-"))
   const flags = [
@@ -92,6 +121,7 @@ export async function withPage(prelude, steps) {
     const { sessionId } = await send("Target.attachToTarget", { targetId, flatten: true })
     const page = new Page((method, params) => send(method, params, sessionId))
     await page.send("Page.enable")
+    await page.send("Emulation.setTouchEmulationEnabled", { enabled: hasTouchScreen })
     await page.send("Page.addScriptToEvaluateOnNewDocument", { source: prelude })
     await page.send("Page.navigate", { url: `http://127.0.0.1:${server.address().port}/` })
     await page.until(`document.querySelector("#stage")`)
