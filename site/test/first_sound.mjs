@@ -100,3 +100,73 @@ test("the first tap on the button starts the song, and wakes the kit", () =>
     await untilAwake(page)
     assert.match(await page.evaluate(playLabel), /Pause/)
   }))
+
+// A browser allows sound as a key or a mouse goes down, but may wait for a finger or a pen to lift.
+const pen = { pointerType: "pen" }
+const inputs = [
+  { name: "key", land: page => page.press("f"), lift() {}, playsAsleep: true },
+  {
+    name: "mouse",
+    land: (page, at) => page.mouseDown(at),
+    lift: (page, at) => page.mouseUp(at),
+    playsAsleep: true,
+  },
+  { name: "finger", land: (page, at) => page.touch(at), lift: page => page.lift() },
+  {
+    name: "pen",
+    land: (page, at) => page.mouseDown(at, pen),
+    lift: (page, at) => page.mouseUp(at, pen),
+  },
+]
+
+const fallAsleep = `new Promise(resolve => {
+  output.addEventListener("statechange", () => setTimeout(resolve, 50), { once: true })
+  output.suspend()
+})`
+
+for (const onDevice of [onDesktop, onTouchScreen]) {
+  const hasTouchScreen = onDevice === onTouchScreen
+
+  test(`each input sounds as it lands or never, however often the sound sleeps, ${onDevice.name}`, () =>
+    onDevice(async page => {
+      const snare = await page.middleOf("#drum-snare")
+      await page.press("f")
+      await untilAwake(page)
+      let presses = 1
+      for (const { name, land, lift, playsAsleep } of inputs) {
+        for (const isAsleep of [true, false]) {
+          const what = `a ${name}, with the sound ${isAsleep ? "asleep" : "awake"}`
+          if (isAsleep) await page.evaluate(fallAsleep)
+          assert.equal(await page.evaluate(asksForTap), isAsleep && hasTouchScreen, `before ${what}`)
+
+          await land(page, snare)
+          if (!isAsleep || playsAsleep) presses += 1
+          else assert(await page.evaluate(asksForTap), what)
+          assert.equal(await page.evaluate("sounds.started"), presses, what)
+
+          await lift(page, snare)
+          await untilAwake(page)
+          await assertHeard(page, presses)
+        }
+      }
+    }))
+
+  test(`the words go when the browser wakes the sound by itself, ${onDevice.name}`, () =>
+    onDevice(async page => {
+      await page.press("f")
+      await untilAwake(page)
+      await page.evaluate(fallAsleep)
+      await page.touch(await page.middleOf("#head"))
+      assert(await page.evaluate(asksForTap))
+      await page.evaluate("output.resume()")
+      await untilAwake(page)
+    }))
+}
+
+test("a browser with no sound asks for no tap, and its kit takes fingers", () =>
+  withPage("delete window.AudioContext", async page => {
+    const atRest = await page.evaluate(hands)
+    await page.touch(await page.middleOf("#drum-snare"))
+    assert.notDeepEqual(await page.evaluate(hands), atRest)
+    assert(!(await page.evaluate(asksForTap)))
+  }, { hasTouchScreen: true }))

@@ -75,11 +75,21 @@ class Page {
     return { x: box.x + box.width / 2, y: box.y + box.height / 2 }
   }
 
-  async click(point, pointerType = "mouse") {
-    for (const type of ["mousePressed", "mouseReleased"]) {
-      const event = { ...point, type, pointerType, button: "left", clickCount: 1 }
-      await this.send("Input.dispatchMouseEvent", event)
-    }
+  mouseDown(point, options) {
+    return this.#mouse({ type: "mousePressed", ...point, ...options })
+  }
+
+  mouseUp(point, options) {
+    return this.#mouse({ type: "mouseReleased", ...point, ...options })
+  }
+
+  async click(point, options) {
+    await this.mouseDown(point, options)
+    await this.mouseUp(point, options)
+  }
+
+  #mouse(event) {
+    return this.send("Input.dispatchMouseEvent", { button: "left", clickCount: 1, ...event })
   }
 
   // Any of these fingers that aren't down yet land.
