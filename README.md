@@ -12,6 +12,8 @@ It's written in Stet, whose pages are experimental. It has only been tried in Ch
 - **Watch a demo** plays for you, by the same rules. **Take over** keeps the arms that it's grown.
 - **Only starting afresh takes arms away.** A reload, Start over, Play again and Watch a demo drop them without asking. An arm that grows back is a new hand.
 
+On a touch screen, **tap once to wake the kit.** A finger that lands while the browser has the sound asleep isn't a press: it makes no sound, takes no hand and counts for nothing. A pen counts as a finger. The page says "Tap to wake the kit" whenever the sound is asleep and the main pointer is a finger, and elsewhere once such a finger has landed. Keys, a mouse and the buttons work from the start, and so do fingers in a browser with no sound at all.
+
 To run it, with Node 22.15 or later:
 
     stet run --watch    # serves it on port 8080
@@ -38,7 +40,7 @@ Each proof holds for any presses at any times. Those about the page rely on Stet
 
 - **Proved:** a press asks the speaker for exactly one sound, and nothing else asks it for a drum. The song's steps make no presses, except in the demo. The sound is the drum if a free hand can reach, and otherwise the click. Whenever the speaker picks a voice for that sound, it picks the matching one.
 - **Only tested:** that a key, a mouse or a finger makes one press, that no other control makes any, and everything after the voice is picked. A recording of Web Audio's output shows that each of the twenty drums and the click is heard once, begins within 1 ms and speaks within 5. Other tests show that the samples are ready in advance, and that a first press wakes the browser's audio.
-- **Not kept** while the browser has the audio asleep, as a touch screen does until the first finger lifts. Only the last 80 ms of presses are heard when it wakes, so that one hand's drums don't all sound at once, and that's only tested.
+- **Not kept** for a key or a mouse press that the browser is slow to wake the audio for. Only the last 80 ms of presses are heard when it wakes, so that one hand's drums don't all sound at once, and that's only tested.
 - **A limit:** a press in the page's first moments may wait for its samples to be made.
 - **Not checked:** the delay that the browser and the device add, and whether it sounds good.
 

@@ -38,6 +38,19 @@ h1 span + span { color: var(--pink); font-size: 1.3em; }
 .score dd { margin: 0; font-size: 2.2em; font-weight: 900; font-variant-numeric: tabular-nums; line-height: 1; }
 .score div + div dd { color: var(--pink); }
 
+/* This lies over the drummer, and lets a press through to whatever is under it. */
+.wake-hint { grid-area: 1 / 1; z-index: 1; place-self: center; pointer-events: none; }
+.wake-hint p {
+  margin: 0;
+  padding: 0.45em 0.9em;
+  border: 0.15em solid var(--ink);
+  border-radius: 2em;
+  background: var(--gold);
+  color: var(--ink);
+  font-size: clamp(1rem, 4vmin, 2rem);
+  font-weight: 800;
+}
+
 .turn-hint { display: none; grid-area: 1 / 1; place-self: end center; margin: 0.8rem; color: var(--lilac); }
 
 @media (orientation: portrait) and (max-width: 600px) {

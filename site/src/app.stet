@@ -1,6 +1,7 @@
 import ./audio/speaker { Speaker }
 import ./audio/web_speaker { WebSpeaker }
 import ./controls { Controls }
+import ./pointers
 import ./rules/kit { Drum }
 import ./rules/show { Show }
 import ./session
@@ -21,7 +22,10 @@ claim never uses Show.start except [session.start]
 // A fresh show would free every hand, and forget every miss.
 claim never uses Show.new except [session.first_show]
 
-task prepare_sounds { Speaker.prepare() }
+task tend_sound {
+  Speaker.prepare()
+  await pointers.watch_sound()
+}
 
 fn handle_key(event: KeyEvent) {
   if event.ctrl or event.meta or event.alt { return }
@@ -36,12 +40,20 @@ fn handle_key(event: KeyEvent) {
 }
 
 view Page() {
-  <main class="dark" on.keydown={handle_key(event)} on.pointerup={Speaker.wake()}>
+  <main
+    class="dark"
+    on.keydown={handle_key(event)}
+    on.pointerdown={pointers.land(event)}
+    on.pointerup={Speaker.wake()}
+  >
     <header>
       <h1>"One " <span>"More "</span> <span>"Arm"</span></h1>
       if session.show.phase != :warm_up { <Score/> }
     </header>
     <div class="scene"><Stage/></div>
+    <div class="wake-hint" role="status">
+      if pointers.needs_tap { <p>"Tap to wake the kit"</p> }
+    </div>
     <p class="turn-hint">"Turn sideways for bigger drums."</p>
     <Controls/>
   </main>

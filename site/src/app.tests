@@ -1,6 +1,6 @@
-import test_tabs { BoundingBox, BrowserTab, css, open_tab, wait }
+import test_tabs { BoundingBox, BrowserTab, css, open_blank_tab, open_tab, wait }
 import ./audio/speaker { Sound, Speaker }
-import ./helpers { SilentSpeaker, heard }
+import ./helpers { SilentSpeaker, heard, start_song }
 import ./rules/kit { Drum }
 
 with test_tabs, Speaker = SilentSpeaker {}
@@ -102,6 +102,33 @@ test "each finger sounds as it lands, and not again as it slides or lifts" {
   tab.finger_up(finger: 1)
   tab.finger_up(finger: 2)
   expect heard().size == 2
+}
+
+test "a finger on a sleeping kit takes no hand, and counts for nothing"
+    with Speaker = SilentSpeaker { is_sleeping: true } {
+  tab = start_song()
+  expect tab.texts(css("[role=status] p")).is_empty()
+  for drum in ["gong", "kick", "hi_hat"] { tab.tap(css("#drum-{drum}")) }
+  expect tab.texts(css("[role=status] p")) == ["Tap to wake the kit"]
+  expect heard().is_empty() and tab.texts(css(".score div")) == ["Hits 0", "Misses 0"]
+  for key in ["d", "j"] { tab.press(key) }
+  expect heard() == [:hit(:kick), :hit(:hi_hat)]
+}
+
+test "the words that ask for a tap are over the kit, and a mouse plays through them"
+    with Speaker = SilentSpeaker { is_sleeping: true } {
+  tab = open_blank_tab()
+  tab.add_touch_screen()
+  tab.visit("/")
+  for (width, height) in windows {
+    kit = kit_in(tab, width, height)
+    words = tab.bounding_box(css(".wake-hint p"))
+    expect words.x >= kit.x and words.x + words.width <= kit.x + kit.width
+    expect words.y >= kit.y and words.y + words.height <= kit.y + kit.height
+
+    // This fails if anything but the stage would take the pointer there.
+    tab.point_at(css("#stage"), 0, -32)
+  }
 }
 
 test "the whole kit and the main button fit a phone, either way up, and a laptop" {

@@ -2,11 +2,13 @@ import test_tabs { BrowserTab, open_tab, wait }
 import ./audio/band { Note }
 import ./audio/speaker { Sound, Speaker }
 
-pub data SilentSpeaker {}
+pub data SilentSpeaker { is_sleeping: Bool = false }
 
 pub SilentSpeaker is Speaker {
   fn prepare(self) {}
   fn wake(self) {}
+  fn is_asleep(self) -> Bool { @is_sleeping }
+  fn wait_for_change(self) -> Speaker.wait_for_change { :never_will }
   fn play(self, _sound: Sound) {}
   fn accompany(self, _note: Note, _delay_ms: Int) {}
 }

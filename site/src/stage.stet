@@ -8,6 +8,7 @@ import ./picture/scenery { Scenery }
 import ./picture/sprouts { Bud, Candidate, Fanfare, MissCount, sprouting }
 import ./picture/timing { ease }
 import ./picture/vector { Vector }
+import ./pointers
 import ./rules/drummer { most_arms }
 import ./rules/kit { Drum }
 import ./session { Stroke }
@@ -31,7 +32,7 @@ pub view Stage() {
         drum={drum}
         is_in_reach={@drummer.covers(drum)}
         rung_for={rung_for(drum)}
-        on.press={session.press(drum)}
+        on.pointerdown={pointers.land_on(drum, event)}
       />
     }
     <g class="in-front">

@@ -13,6 +13,12 @@ pub port Speaker {
   // A browser allows sound only after a key, a click or the lift of a finger. This asks again.
   wake()
 
+  // Whether the browser is holding the sound back. That's false if it has no sound at all.
+  is_asleep() -> Bool
+
+  // Waits for the sound to wake or fall asleep, which it never will if there's none.
+  wait_for_change() within forever -> changed | never_will
+
   // Starts the sound at once.
   play(sound: Sound)
 

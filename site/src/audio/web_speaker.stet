@@ -30,6 +30,8 @@ pub data WebSpeaker {}
 pub WebSpeaker is Speaker {
   fn prepare(self) { tune_up() }
   fn wake(self) { switch_on() }
+  fn is_asleep(self) -> Bool { is_held_back() }
+  fn wait_for_change(self) -> Speaker.wait_for_change { await next_change() }
   fn play(self, sound: Sound) { start(sound) }
   fn accompany(self, note: Note, delay_ms: Int) { schedule(note, delay_ms) }
 }
@@ -83,6 +85,17 @@ fn launch(context: AudioContext, source: AudioBufferSourceNode, at: F64 = 0.0) {
   }
 
   @waiting.push(Waiting { source, asked_at: now, audio_time })
+}
+
+fn is_held_back() -> Bool {
+  context = @output?.context else return false
+  context.state is :suspended | :interrupted
+}
+
+fn next_change() -> Speaker.wait_for_change {
+  context = @output?.context else return :never_will
+  _ = await context.next_statechange()
+  :changed
 }
 
 action switch_on() {
