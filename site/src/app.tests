@@ -60,6 +60,20 @@ test "a mouse plays a drum with its main button" {
   expect heard() == [:hit(:cowbell)]
 }
 
+test "a click alone is one press, and so is a mouse that's held" {
+  tab = open_tab("/")
+  tab.fire_event(css("#drum-snare"), "click")
+  wait(1s)
+  tab.fire_event(css("#drum-gong"), "click")
+  expect heard() == [:hit(:snare), :click(:gong)]
+  tab.hover(css("#drum-snare"))
+  tab.pointer_down()
+  expect heard()[2..] == [:hit(:snare)]
+  wait(2s)
+  tab.pointer_up()
+  expect heard().size == 3
+}
+
 // The first two arms can't reach the gong, so it's dim until the third grows.
 fn expect_one_sound_each(tab: BrowserTab, headline: Str, gong: Sound) {
   expect tab.has_text(css(".caption h2"), headline)
