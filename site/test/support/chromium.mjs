@@ -102,8 +102,12 @@ class Page {
     return this.send("Input.dispatchTouchEvent", { type: "touchEnd", touchPoints: [] })
   }
 
-  async tap(finger) {
-    await this.touch(finger)
+  cancelTouch() {
+    return this.send("Input.dispatchTouchEvent", { type: "touchCancel", touchPoints: [] })
+  }
+
+  async tap(...fingers) {
+    await this.touch(...fingers)
     await this.lift()
   }
 }

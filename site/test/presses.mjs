@@ -1,0 +1,101 @@
+#!/usr/bin/env node
+// Which drum is pressed, and how often, by the events that a real browser sends.
+import assert from "node:assert/strict"
+import { test } from "node:test"
+import { setTimeout as sleep } from "node:timers/promises"
+import { withPage } from "./support/chromium.mjs"
+
+// This runs in the page. Each drum is panned to a place of its own, whether it's hit or missed.
+function watchPresses() {
+  window.pans = []
+  window.AudioContext = class extends AudioContext {
+    state = "running"
+  }
+  window.StereoPannerNode = class extends StereoPannerNode {
+    constructor(context, options) {
+      super(context, options)
+      pans.push(options.pan)
+    }
+  }
+}
+
+// Runs `steps`, whose `pressed()` gives the keys of the drums that have sounded since it last did.
+function withKit(steps) {
+  return withPage(`(${watchPresses})()`, async page => {
+    const keys = "qwertyuiopasdfghjkl;"
+    for (const key of keys) await page.press(key)
+    const pans = await page.evaluate("pans.splice(0)")
+    assert.equal(new Set(pans).size, keys.length)
+    await steps(page, async () => {
+      const latest = await page.evaluate("pans.splice(0)")
+      return latest.map(pan => keys[pans.indexOf(pan)]).join("")
+    })
+  })
+}
+
+test("each gesture makes just its own presses, whichever came before it", () =>
+  withKit(async (page, pressed) => {
+    const [snare, kick, head] = await Promise.all(
+      ["#drum-snare", "#drum-kick", "#head"].map(selector => page.middleOf(selector)),
+    )
+    const middle = { button: "middle" }
+    const hold = () => sleep(600)
+
+    // Assistive tools differ in the events that they send, and in whether they count their clicks.
+    const tool = (types, detail) =>
+      page.evaluate(`for (const type of "${types}".split(" ")) {
+        const Kind = type.startsWith("pointer") ? PointerEvent : MouseEvent
+        const event = new Kind(type, { bubbles: true, detail: ${detail} })
+        document.querySelector("#drum-snare").dispatchEvent(event)
+      }`)
+    const stallAt = type =>
+      page.evaluate(`addEventListener("${type}", () => {
+        for (const until = Date.now() + 600; Date.now() < until; );
+      }, { once: true })`)
+
+    // Each has the drums that it should press. These are tried before and after each other.
+    const quick = [
+      ["a click alone", "f", () => tool("click", 0)],
+      ["a tool's whole click", "f", () => tool("pointerdown mousedown pointerup mouseup click", 0)],
+      ["a tool's whole counted click", "f", () => tool("pointerdown pointerup click", 1)],
+      ["a mouse's click", "f", () => page.click(snare)],
+      ["a middle click", "", () => page.click(snare, middle)],
+      ["a drag off the drum", "f", () => page.mouseDown(snare).then(() => page.mouseUp(head))],
+      ["a drag onto the drum", "", () => page.mouseDown(head).then(() => page.mouseUp(snare))],
+      ["a tap", "f", () => page.tap(snare)],
+      ["two fingers", "df", () => page.touch(kick).then(() => page.tap(kick, snare))],
+      ["a touch that's cut off", "f", () => page.touch(snare).then(() => page.cancelTouch())],
+    ]
+
+    // These are tried once each, apart from the counted click, which follows every gesture.
+    const countedClick = ["a counted click", "f", () => hold().then(() => tool("mouseup click", 1))]
+    const others = [
+      ["a long click", "f", () => page.mouseDown(snare).then(hold).then(() => page.mouseUp(snare))],
+      ["a long touch", "f", () => page.touch(snare).then(hold).then(() => page.lift())],
+      ["a click through a stall", "f", () => stallAt("pointerup").then(() => page.click(snare))],
+      ["a tap through a stall", "f", () => stallAt("pointerup").then(() => page.tap(snare))],
+      ["a click with a second button down", "f", async () => {
+        await page.mouseDown(snare)
+        await page.mouseDown(snare, { ...middle, buttons: 5 })
+        await page.mouseUp(snare, { buttons: 4 })
+        await page.mouseUp(snare, middle)
+      }],
+      ["a click alone while the mouse is down", "df", async () => {
+        await page.mouseDown(kick)
+        await tool("click", 0)
+        await page.mouseUp(kick)
+      }],
+    ]
+
+    const gestures = [
+      ...quick.flatMap(first => quick.flatMap(second => [first, second])),
+      ...[...quick, ...others].flatMap(first => [first, countedClick]),
+    ]
+    let before = "nothing"
+    for (const [name, keys, make] of gestures) {
+      await make()
+      await page.evaluate("new Promise(requestAnimationFrame)")
+      assert.equal(await pressed(), keys, `${name}, after ${before}`)
+      before = name
+    }
+  }))
