@@ -6,7 +6,7 @@ It's written in Stet, whose pages are experimental. It has only been tried in Ch
 
 ## Playing
 
-- **Q to P** play what hangs overhead, and **A to ;** what stands on the floor. A mouse or fingers work too. For a beat, try D, F and J. Keys go by position, and are labeled as on a QWERTY keyboard.
+- **Q to P** play what hangs overhead, and **A to ;** what stands on the floor. A mouse, fingers or an assistive tool work too. For a beat, try D, F and J. Keys go by position, and are labeled as on a QWERTY keyboard.
 - **Space** starts and pauses the song, which has seven choruses and lasts 2:20. The **Band** switch silences the backing, and leaving the tab pauses it.
 - **Miss on purpose.** Dim drums are out of reach so far. Buds swell on the sockets that would have helped, so your misses decide the drummer's shape.
 - **Watch a demo** plays for you, by the same rules. **Take over** keeps the arms that it's grown.
@@ -24,7 +24,7 @@ To run it, with Node 22.15 or later:
 
 - A hand is *free* 90 ms after its last stroke. It can *reach* a drum that's inside its arm's circle, if it has had time to travel there from its last drum. The circle is centered out on the arm's own side, and not on its socket.
 - Of the free hands that can reach, the least awkward one plays. Awkwardness adds up the distance, the strain of recent strokes and the arms that it would cross. So crossed elbows are avoided, but are never a reason to refuse a hit.
-- A click takes up no hand. Holding a key down is one press.
+- A click takes up no hand. Holding down a key, the mouse or a finger is one press, made as it lands. So is an assistive tool's click, which has no pointer going down before it.
 - A press happens when the page handles it, even after a stall. So a stall can squeeze two presses together, and make the second a miss.
 - A socket *would have rescued* a miss if that press comes out clean when the whole round is played again with an arm there. That includes freeing another hand for it.
 - The most rescues win. A hit that the replay spoils counts only in a tie.

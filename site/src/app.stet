@@ -43,14 +43,23 @@ view Page() {
   <main
     class="dark"
     on.keydown={handle_key(event)}
-    on.pointerdown={pointers.land(event)}
+    on.pointerdown={pointers.ask_for_tap_if_asleep(event)}
     on.pointerup={Speaker.wake()}
   >
     <header>
       <h1>"One " <span>"More "</span> <span>"Arm"</span></h1>
       if session.show.phase != :warm_up { <Score/> }
     </header>
-    <div class="scene"><Stage/></div>
+    <div
+      class="scene"
+      role="presentation"
+      on.pointerdown={pointers.land(event)}
+      on.pointerup={pointers.lift(event)}
+      on.pointerleave={pointers.leave()}
+      on.click={pointers.click(event)}
+    >
+      <Stage/>
+    </div>
     <div class="wake-hint" role="status">
       if pointers.needs_tap { <p>"Tap to wake the kit"</p> }
     </div>

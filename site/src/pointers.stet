@@ -1,7 +1,16 @@
-// Which of the things that a mouse or a finger does are presses.
+// Which of the things that a mouse, a finger or an assistive tool does are presses.
 import ./audio/speaker { Speaker }
 import ./rules/kit { Drum }
 import ./session
+
+// Some lifts are never followed by a click, such as a sliding finger's. This goes by the events'
+// own times, so a stall doesn't part a click from its lift.
+const longest_click_delay_ms = 500.0
+
+// How far the latest pointer has got on its way to a click.
+type Pointer = idle | down | lifted(PointerEvent)
+
+var pointer = Pointer.idle
 
 // Whether the page is asking for a tap, which wakes the sound.
 pub var needs_tap = false
@@ -18,6 +27,10 @@ fn is_finger(event: PointerEvent) -> Bool { event.touch or event.pen }
 
 fn would_sound_late(event: PointerEvent) -> Bool { is_finger(event) and Speaker.is_asleep() }
 
+pub fn ask_for_tap_if_asleep(event: PointerEvent) {
+  if would_sound_late(event) { @needs_tap = true }
+}
+
 pub fn land_on(drum: Drum, event: PointerEvent) {
   // A finger presses a drum only if the sound is awake.
   claim before session.press(_) {
@@ -31,7 +44,38 @@ pub fn land_on(drum: Drum, event: PointerEvent) {
   if event.button == 0 and not would_sound_late(event) { session.press(drum) }
 }
 
-// These hear a pointer anywhere on the page.
+// A pointer made its press as it landed, so only a click that none led up to makes another.
+pub fn click_on(drum: Drum, click: PointerEvent) {
+  claim session.press.calls.size <= 1
+
+  if not is_from_pointer(click) { session.press(drum) }
+}
+
+// A real pointer's click always has a count. An assistive tool's may have one or not, and may
+// follow pointer events that the tool has made up.
+fn is_from_pointer(click: PointerEvent) -> Bool {
+  is_counted = click.click_count > 0
+  match @pointer {
+    :idle => false
+    :down => is_counted
+    :lifted(lift) => click.time_stamp - lift.time_stamp < longest_click_delay_ms
+      and (is_counted or click.touch == lift.touch)
+  }
+}
+
+// The rest hear the whole stage, after any drum has.
 pub fn land(event: PointerEvent) {
-  if would_sound_late(event) { @needs_tap = true }
+  if event.button == 0 { @pointer = :down }
+}
+
+pub fn lift(event: PointerEvent) {
+  @pointer = if event.button == 0 { :lifted(event) } else { :idle }
+}
+
+pub fn leave() {
+  if @pointer is :down { @pointer = :idle }
+}
+
+pub fn click(event: PointerEvent) {
+  if is_from_pointer(event) { @pointer = :idle }
 }

@@ -28,12 +28,9 @@ pub view Stage() {
     <Body/>
     <Badge arms={@drummer.arms.size}/>
     for drum in Drum.all {
-      <Piece
-        drum={drum}
-        is_in_reach={@drummer.covers(drum)}
-        rung_for={rung_for(drum)}
-        on.pointerdown={pointers.land_on(drum, event)}
-      />
+      <Pressable drum={drum}>
+        <Piece drum={drum} is_in_reach={@drummer.covers(drum)} rung_for={rung_for(drum)}/>
+      </Pressable>
     }
     <g class="in-front">
       if session.section is not none { <MissCounts/> }
@@ -43,6 +40,16 @@ pub view Stage() {
       for stroke in session.strokes { <Mark stroke={stroke}/> }
     </g>
   </svg>
+}
+
+view Pressable(drum: Drum, children: view()) {
+  <g
+    role="presentation"
+    on.pointerdown={pointers.land_on(drum, event)}
+    on.click={pointers.click_on(drum, event)}
+  >
+    children()
+  </g>
 }
 
 view Arms() {

@@ -35,8 +35,8 @@ function withKit(steps) {
 
 test("each gesture makes just its own presses, whichever came before it", () =>
   withKit(async (page, pressed) => {
-    const [snare, kick, head] = await Promise.all(
-      ["#drum-snare", "#drum-kick", "#head"].map(selector => page.middleOf(selector)),
+    const [snare, kick, head, footer] = await Promise.all(
+      ["#drum-snare", "#drum-kick", "#head", ".caption"].map(selector => page.middleOf(selector)),
     )
     const middle = { button: "middle" }
     const hold = () => sleep(600)
@@ -61,6 +61,7 @@ test("each gesture makes just its own presses, whichever came before it", () =>
       ["a mouse's click", "f", () => page.click(snare)],
       ["a middle click", "", () => page.click(snare, middle)],
       ["a drag off the drum", "f", () => page.mouseDown(snare).then(() => page.mouseUp(head))],
+      ["a drag off the stage", "f", () => page.mouseDown(snare).then(() => page.mouseUp(footer))],
       ["a drag onto the drum", "", () => page.mouseDown(head).then(() => page.mouseUp(snare))],
       ["a tap", "f", () => page.tap(snare)],
       ["two fingers", "df", () => page.touch(kick).then(() => page.tap(kick, snare))],

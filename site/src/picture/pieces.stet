@@ -5,7 +5,7 @@ import ./timing { ease }
 import ./vector { Vector }
 
 // `rung_for` is the milliseconds since a clean hit, if there's been one lately.
-pub view Piece(drum: Drum, is_in_reach: Bool, rung_for: Int?, ...g) {
+pub view Piece(drum: Drum, is_in_reach: Bool, rung_for: Int?) {
   <g
     id="drum-{drum.name}"
     class="piece"
@@ -15,7 +15,6 @@ pub view Piece(drum: Drum, is_in_reach: Bool, rung_for: Int?, ...g) {
     role="button"
     aria-label={drum.label}
     aria-keyshortcuts={drum.cap}
-    ...
   >
     <circle class="target" cy="12" r="56"/>
     <g class="instrument" transform={rung_for.map(age => wobble(drum, age))}>
