@@ -41,6 +41,18 @@ test "a drum can be tapped through the stick that's on it" {
   expect heard() == [:hit(:snare), :hit(:snare)]
 }
 
+test "the edge of a drum plays that drum, and not its neighbor" {
+  tab = open_tab("/")
+  for (x, y) in [(318.0, 166.0), (196.0, 494.0), (412.0, 572.0)] {
+    tab.point_at(css("main"), x, y)
+    tab.pointer_down()
+    tab.pointer_up()
+    wait(1s)
+  }
+
+  expect heard() == [:hit(:china), :click(:taiko), :hit(:kick)]
+}
+
 test "a clean hit lights its key, and bursts in the color of the hand that made it" {
   tab = open_tab("/")
   tab.press("k")
