@@ -1,6 +1,7 @@
 import test_tabs { BrowserTab, css, open_tab, wait }
 import ./audio/speaker { Speaker }
 import ./helpers { SilentSpeaker, heard, play_slowly, start_song }
+import ./rules/kit { Drum }
 
 with test_tabs, Speaker = SilentSpeaker {}
 
@@ -51,6 +52,20 @@ test "the edge of a drum plays that drum, and not its neighbor" {
   }
 
   expect heard() == [:hit(:china), :click(:taiko), :hit(:kick)]
+}
+
+test "the margin around a drum plays it too" {
+  set_time_limit(120s)
+  tab = open_tab("/")
+  tab.set_frame_rate(4)
+  for index, drum in Drum.all {
+    // Nothing is drawn this far above the middle of a drum, unless it's a big one.
+    tab.point_at(css("#stage"), F64(drum.place.x), F64(drum.place.y) - 42.0)
+    tab.pointer_down()
+    tab.pointer_up()
+    expect heard()[index..] == [if "QTYPA;".contains(drum.cap) { :click(drum) } else { :hit(drum) }]
+    wait(400ms)
+  }
 }
 
 test "a clean hit lights its key, and bursts in the color of the hand that made it" {

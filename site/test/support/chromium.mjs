@@ -68,6 +68,11 @@ class Page {
     }
   }
 
+  resize(width, height, deviceScaleFactor) {
+    const screen = { width, height, deviceScaleFactor, mobile: false }
+    return this.send("Emulation.setDeviceMetricsOverride", screen)
+  }
+
   async middleOf(selector) {
     const box = await this.evaluate(
       `document.querySelector("${selector}").getBoundingClientRect().toJSON()`,
