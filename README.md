@@ -7,6 +7,7 @@ It's written in Stet, whose pages are experimental. It has only been tried in Ch
 ## Playing
 
 - **Q to P** play what hangs overhead, and **A to ;** what stands on the floor. A mouse, fingers or an assistive tool work too. For a beat, try D, F and J. Keys go by position, and are labeled as on a QWERTY keyboard.
+- **Any visible part of a drum** plays it, and so do its key and its name. So does a margin around it, where no other drum is drawn.
 - **Space** starts and pauses the song, which has seven choruses and lasts 2:20. The **Band** switch silences the backing, and leaving the tab pauses it.
 - **Miss on purpose.** Dim drums are out of reach so far. Buds swell on the sockets that would have helped, so your misses decide the drummer's shape.
 - **Watch a demo** plays for you, by the same rules. **Take over** keeps the arms that it's grown.

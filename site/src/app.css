@@ -51,7 +51,14 @@ h1 span + span { color: var(--pink); font-size: 1.3em; }
   font-weight: 800;
 }
 
-.turn-hint { display: none; grid-area: 1 / 1; place-self: end center; margin: 0.8rem; color: var(--lilac); }
+.turn-hint {
+  display: none;
+  grid-area: 1 / 1;
+  place-self: end center;
+  margin: 0.8rem;
+  color: var(--lilac);
+  pointer-events: none;
+}
 
 @media (orientation: portrait) and (max-width: 600px) {
   h1 { font-size: 5vh; }

@@ -2,7 +2,7 @@
 import ./picture/effects { Burst, Glance, Swoosh }
 import ./picture/figure { Badge, Body, Head, Mood }
 import ./picture/limbs { Limb, sleeve_color }
-import ./picture/pieces { Piece }
+import ./picture/pieces { Margin, Piece }
 import ./picture/pose { Pose }
 import ./picture/scenery { Scenery }
 import ./picture/sprouts { Bud, Candidate, Fanfare, MissCount, sprouting }
@@ -27,6 +27,8 @@ pub view Stage() {
     if session.section is some(section) and section != :study { <Buds/> }
     <Body/>
     <Badge arms={@drummer.arms.size}/>
+    // The margins all lie under the kit, so that none takes a press from a neighbor.
+    for drum in Drum.all { <Pressable drum={drum}><Margin drum={drum}/></Pressable> }
     for drum in Drum.all {
       <Pressable drum={drum}>
         <Piece drum={drum} is_in_reach={@drummer.covers(drum)} rung_for={rung_for(drum)}/>

@@ -1,5 +1,5 @@
-.piece { cursor: pointer; }
-.target { fill: transparent; stroke: none; }
+.piece, .margin { cursor: pointer; }
+.margin { fill: transparent; stroke: none; }
 .cap { fill: var(--cream); }
 .letter { fill: var(--ink); stroke: none; font-size: 19px; }
 .name { fill: var(--cream); stroke-width: 4; font-size: 12px; }
@@ -16,5 +16,5 @@
 
 /* On a phone the names would be too small to read. */
 @media (max-width: 600px), (max-height: 500px) {
-  .name { display: none; }
+  .name, .around-name { display: none; }
 }

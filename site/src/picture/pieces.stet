@@ -16,13 +16,23 @@ pub view Piece(drum: Drum, is_in_reach: Bool, rung_for: Int?) {
     aria-label={drum.label}
     aria-keyshortcuts={drum.cap}
   >
-    <circle class="target" cy="12" r="56"/>
     <g class="instrument" transform={rung_for.map(age => wobble(drum, age))}>
       <Instrument drum={drum}/>
     </g>
     <rect class="cap" x="-14" y="27" width="28" height="28" rx="7"/>
     <text class="letter" y="48">{drum.cap}</text>
     <text class="name" y="71">{drum.label}</text>
+  </g>
+}
+
+// The unseen room around a piece that takes a press too. The browser finds no press on the outline
+// of a name, so that has room of its own.
+pub view Margin(drum: Drum) {
+  name_width = 8 * drum.label.size + 6
+
+  <g class="margin" transform="translate({Vector.from(drum.place).svg()})">
+    <circle cy="12" r="56"/>
+    <rect class="around-name" x={-name_width / 2} y="59" width={name_width} height="18"/>
   </g>
 }
 
