@@ -150,17 +150,23 @@ for (const [width, height] of [[1280, 800], [740, 360], [520, 560]]) {
       // This keeps a drum still after it's been hit.
       const features = [{ name: "prefers-reduced-motion", value: "reduce" }]
       await page.send("Emulation.setEmulatedMedia", { features })
+      await page.send("Emulation.setTouchEmulationEnabled", { enabled: true })
       await page.resize(width, height, 3)
       await page.evaluate(`(${paintPieces})()`)
       const { data } = await page.send("Page.captureScreenshot")
       const pieces = await page.evaluate(`(${pointsToTry})("${data}")`)
+
+      // Only the picture needs the finer screen, which is slow to draw.
+      await page.resize(width, height, 1)
       const strays = []
       for (const [index, points] of pieces.entries()) {
         assert(points.length >= 3, `${keys[index]} should be in the picture`)
         for (const point of points) {
+          // A browser may move a broad touch to something nearby that it takes for a control.
           await page.click(point)
+          await page.tap({ ...point, radiusX: 15, radiusY: 15 })
           const played = (await pressed()) || "nothing"
-          if (played !== keys[index]) strays.push(`${keys[index]} played ${played}`)
+          if (played !== keys[index].repeat(2)) strays.push(`${keys[index]} played ${played}`)
         }
       }
 
