@@ -1,4 +1,5 @@
 // Which of the things that a mouse, a finger or an assistive tool does are presses.
+import browser
 import ./audio/speaker { Speaker }
 import ./rules/kit { Drum }
 import ./session
@@ -44,11 +45,29 @@ pub fn land_on(drum: Drum, event: PointerEvent) {
   if event.button == 0 and not would_sound_late(event) { session.press(drum) }
 }
 
-// A pointer made its press as it landed, so only a click that none led up to makes another.
-pub fn click_on(drum: Drum, click: PointerEvent) {
+// These four hear the whole stage.
+pub fn land(event: PointerEvent) {
+  if event.button == 0 { @pointer = :down }
+}
+
+pub fn lift(event: PointerEvent) {
+  @pointer = if event.button == 0 { :lifted(event) } else { :idle }
+}
+
+pub fn leave() {
+  if @pointer is :down { @pointer = :idle }
+}
+
+// A pointer made its press as it landed, so only a click that none led up to makes another. The
+// drums can't hear their own clicks, or a browser would move a broad touch from one to the next.
+pub fn click(event: PointerEvent) {
   claim session.press.calls.size <= 1
 
-  if not is_from_pointer(click) { session.press(drum) }
+  if is_from_pointer(event) {
+    @pointer = :idle
+  } else if drum_under(event) is some(drum) {
+    session.press(drum)
+  }
 }
 
 // A real pointer's click always has a count. An assistive tool's may have one or not, and may
@@ -63,19 +82,7 @@ fn is_from_pointer(click: PointerEvent) -> Bool {
   }
 }
 
-// The rest hear the whole stage, after any drum has.
-pub fn land(event: PointerEvent) {
-  if event.button == 0 { @pointer = :down }
-}
-
-pub fn lift(event: PointerEvent) {
-  @pointer = if event.button == 0 { :lifted(event) } else { :idle }
-}
-
-pub fn leave() {
-  if @pointer is :down { @pointer = :idle }
-}
-
-pub fn click(event: PointerEvent) {
-  if is_from_pointer(event) { @pointer = :idle }
+fn drum_under(event: PointerEvent) -> Drum? {
+  target = try browser.event_of(event.handle)?.target?.as<Element>()
+  Drum.from_name(try target.closest("[data-drum]")?.get_attribute("data-drum"))
 }

@@ -45,13 +45,7 @@ pub view Stage() {
 }
 
 view Pressable(drum: Drum, children: view()) {
-  <g
-    role="presentation"
-    on.pointerdown={pointers.land_on(drum, event)}
-    on.click={pointers.click_on(drum, event)}
-  >
-    children()
-  </g>
+  <g data-drum={drum.name} on.pointerdown={pointers.land_on(drum, event)}>children()</g>
 }
 
 view Arms() {
