@@ -1,0 +1,32 @@
+// Tells which drums have sounded in the built page.
+import assert from "node:assert/strict"
+import { withPage } from "./chromium.mjs"
+
+export const keys = "qwertyuiopasdfghjkl;"
+
+// This runs in the page. Each drum is panned to a place of its own, whether it's hit or missed.
+function watchPresses() {
+  window.pans = []
+  window.AudioContext = class extends AudioContext {
+    state = "running"
+  }
+  window.StereoPannerNode = class extends StereoPannerNode {
+    constructor(context, options) {
+      super(context, options)
+      pans.push(options.pan)
+    }
+  }
+}
+
+// Runs `steps`, whose `pressed()` gives the keys of the drums that have sounded since it last did.
+export function withKit(steps) {
+  return withPage(`(${watchPresses})()`, async page => {
+    for (const key of keys) await page.press(key)
+    const pans = await page.evaluate("pans.splice(0)")
+    assert.equal(new Set(pans).size, keys.length)
+    await steps(page, async () => {
+      const latest = await page.evaluate("pans.splice(0)")
+      return latest.map(pan => keys[pans.indexOf(pan)]).join("")
+    })
+  })
+}
