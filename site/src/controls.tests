@@ -1,7 +1,7 @@
 import test_tabs { BrowserTab, css, open_tab, wait }
 import ./audio/band
 import ./audio/speaker { Speaker }
-import ./helpers { SilentSpeaker, heard, play_slowly, start_song }
+import ./helpers { SilentSpeaker, grow_eight_arms, heard, play_slowly, start_song }
 import ./rules/song
 
 with test_tabs, Speaker = SilentSpeaker {}
@@ -136,6 +136,22 @@ test "the song ends with eight arms, which can still be played" {
   expect heard() == [:hit(:gong), :hit(:splash), :hit(:timbale)]
   tab.click("Play again")
   expect tab.count(css(".arm")) == 2
+}
+
+test "eight arms are told which drums they can't reach" {
+  set_time_limit(120s)
+  (keys, ending) = each(
+    ("sdfghjkl", "Out of reach: Splash."),
+    ("hitpuofk", "Out of reach: Taiko."),
+    ("", "Hit everything!"),
+  )
+  tab = grow_eight_arms(keys)
+  if keys == "sdfghjkl" {
+    arms = ["left_ribs", "right_ribs", "right_back", "left_waist", "right_waist", "right_hip"]
+    expect arms.all(socket => tab.count(css("#arm-{socket}")) == 1)
+  }
+
+  expect caption_of(tab) == ["Verse 7", "All eight arms are flying. {ending}"]
 }
 
 fn band_pitches() -> List<Int> { Speaker.accompany.calls.map(call => call.args.note.pitch) }

@@ -23,6 +23,19 @@ pub fn start_song() -> BrowserTab {
   tab
 }
 
+// Starts the song, presses the keys together 5 s into each of six passes, and stops at 128 s.
+pub fn grow_eight_arms(keys: Str) -> BrowserTab {
+  tab = start_song()
+  wait(5s)
+  for _ in 0..6 {
+    for key in keys.chars { tab.press("{key}") }
+    wait(20s)
+  }
+
+  wait(3s)
+  tab
+}
+
 // Each key gets half a second, which is time enough for any hand.
 pub fn play_slowly(tab: BrowserTab, keys: Str) {
   for key in keys.chars {
