@@ -29,7 +29,7 @@ To run it, with Node 22.15 or later:
 - A press happens when the page handles it, even after a stall. So a stall can squeeze two presses together, and make the second a miss.
 - A socket *would have rescued* a miss if that press comes out clean when the whole round is played again with an arm there. That includes freeing another hand for it.
 - The most rescues win. A hit that the replay spoils counts only in a tie.
-- The misses alone place the arms, even if that leaves a drum out of reach.
+- The misses alone place the arms, even if that leaves a drum out of reach. Once there are eight, the caption names any such drums, in the order of their keys.
 - A round is everything since the last arm grew, or the song began: the verse, the chorus, the bar of study and any pause. The warm-up and the encore don't count.
 - A tie, as when nothing was missed, goes to the socket that would have left the fewest misses, then to the one that brings the most drums into reach, and then to the part of the kit that's shortest of hands.
 

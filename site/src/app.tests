@@ -1,6 +1,6 @@
 import test_tabs { BoundingBox, BrowserTab, css, open_blank_tab, open_tab, wait }
 import ./audio/speaker { Sound, Speaker }
-import ./helpers { SilentSpeaker, heard, start_song }
+import ./helpers { SilentSpeaker, grow_eight_arms, heard, start_song }
 import ./rules/kit { Drum }
 
 with test_tabs, Speaker = SilentSpeaker {}
@@ -190,4 +190,11 @@ test "the footer fits, and never moves the kit, from the warm-up to the encore" 
   wait(2m)
   expect tab.count(css(".credits li")) == 6
   expect windows.map(((width, height)) => kit_in(tab, width, height)) == kits
+}
+
+test "the longest list of drums that are out of reach fits too" {
+  set_time_limit(240s)
+  tab = grow_eight_arms("sdfgqwet")
+  expect tab.has_text(css(".caption p"), "Out of reach: Sizzle, Timbale.")
+  for (width, height) in windows { _ = kit_in(tab, width, height) }
 }

@@ -1,4 +1,6 @@
 // What the page says at each point of the show.
+import ./rules/drummer { Drummer }
+import ./rules/kit { Drum }
 import ./rules/round { Round }
 import ./rules/show { Growth, Score, Show }
 import ./rules/song { Position }
@@ -41,12 +43,18 @@ fn during_song(show: Show, position: Position) -> Caption {
 }
 
 fn forecast(round: Round) -> Text {
-  best = round.favorite() else return "All eight arms are flying. Hit everything!"
+  best = round.favorite() else return "All eight arms are flying. {reach(round.drummer)}"
   if round.missed.is_empty() {
     return "No misses yet. Be greedy: go wider, faster, or several at once."
   }
 
   "An arm at the {best.socket.label} would have rescued {best.rescued} of {misses(round.missed.size)}."
+}
+
+fn reach(drummer: Drummer) -> Text {
+  too_far = Drum.all.filter(drum => not drummer.covers(drum))
+  if too_far.is_empty() { return "Hit everything!" }
+  "Out of reach: {too_far.map(drum => drum.label).join(", ")}."
 }
 
 fn news(growth: Growth) -> Caption {
