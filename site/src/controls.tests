@@ -95,6 +95,59 @@ test "starting over takes the new arms away, and Space then pauses" {
   expect caption_of(tab)[0] == "Paused"
 }
 
+test "switching the band off and on keeps the arms, the score and the song's place" {
+  tab = start_song()
+  wait(5s)
+  tab.press("q")
+  wait(19s)
+  tab.press("f")
+  wait(1s)
+  tab.click("Band")
+  tab.click("Band")
+  expect tab.count(css(".arm")) == 3 and score_of(tab) == ["Hits 1", "Misses 1"]
+  wait(14_999ms)
+  expect tab.count(css(".arm")) == 3
+  wait(1ms)
+  expect tab.count(css(".arm")) == 4
+}
+
+fn progress_of(tab: BrowserTab) -> List<Text> {
+  tab.texts(css("#arm-count, .score div, .timeline .grown, .credits li"))
+}
+
+test "only starting afresh takes an arm away, however many have grown" {
+  set_time_limit(120s)
+  take_over_at = each(3, 8)
+  tab = open_tab("/")
+  tab.set_frame_rate(4)
+  tab.click("Watch a demo")
+  wait(1s)
+  for arms in 2..=8 {
+    expect tab.count(css(".arm")) == arms
+    progress = progress_of(tab)
+    var controls = "Band, Band, Pause, Band, Band, Resume, Space, Space, Leave the tab, Resume"
+    if arms == take_over_at { controls += ", Take over" }
+    for control in controls.split_text(", ") {
+      match control {
+        "Space" => tab.press("space")
+        "Leave the tab" => {
+          tab.hide()
+          tab.show()
+        }
+        else => tab.click(control)
+      }
+
+      expect progress_of(tab) == progress
+    }
+
+    wait(20s)
+  }
+
+  encore = progress_of(tab)
+  for _ in 0..2 { tab.click("Band") }
+  expect tab.is_visible("Play again") and progress_of(tab) == encore
+}
+
 test "a stroke that's under way outlasts any button" {
   set_time_limit(120s)
   tab = open_tab("/")
