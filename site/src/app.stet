@@ -19,6 +19,12 @@ claim never uses Show.play except [session.press]
 claim never uses Show.advance except [session.keep_time]
 claim never uses Show.start except [session.start]
 
+claim never uses session.start except [
+  controls.start_over,
+  controls.watch_demo,
+  session.play_or_pause,
+]
+
 // A fresh show would free every hand, and forget every miss.
 claim never uses Show.new except [session.first_show]
 

@@ -31,9 +31,9 @@ pub view Controls() {
         if session.is_demo {
           <SideButton icon={icons.hand} label="Take over" on.press={session.take_over()}/>
         }
-        <SideButton icon={icons.rotate_ccw} label="Start over" on.press={session.start()}/>
+        <SideButton icon={icons.rotate_ccw} label="Start over" on.press={start_over()}/>
       } else {
-        <SideButton icon={icons.eye} label="Watch a demo" on.press={session.start(as_demo: true)}/>
+        <SideButton icon={icons.eye} label="Watch a demo" on.press={watch_demo()}/>
       }
       <button
         id="play"
@@ -56,6 +56,10 @@ fn play_label() -> Str {
     :encore => "Play again"
   }
 }
+
+// These have names so that app.stet can claim that no other control starts the song afresh.
+fn start_over() { session.start() }
+fn watch_demo() { session.start(as_demo: true) }
 
 // These move the focus on, so that Space does what its label says and doesn't repeat the click.
 fn switch_band(is_on: Bool) {

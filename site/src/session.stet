@@ -97,14 +97,25 @@ pub fn start(as_demo: Bool = false) {
 }
 
 // The song goes on from where the demo had got to, with the arms that it's grown.
-pub fn take_over() { @is_demo = false }
+pub fn take_over() {
+  claim identical(@show, old @show)
 
-pub fn play_or_pause() {
-  Speaker.wake()
-  if @show.phase is :song(_) { @is_paused = not @is_paused } else { start() }
+  @is_demo = false
 }
 
-pub fn set_band(is_on: Bool) { @has_band = is_on }
+pub fn play_or_pause() {
+  // Pausing and resuming take neither of the ways to a fresh show.
+  claim if old @show.phase is :song(_) { start never called and first_show never called }
+
+  if @show.phase is :song(_) { @is_paused = not @is_paused } else { start() }
+  Speaker.wake()
+}
+
+pub fn set_band(is_on: Bool) {
+  claim identical(@show, old @show)
+
+  @has_band = is_on
+}
 
 task keep_time {
   run while @is_playing
