@@ -39,11 +39,11 @@ Each proof holds for any presses at any times. Those about the page rely on Stet
 
 ### Each press makes exactly one immediate sound
 
-- **Proved:** a press asks the speaker for exactly one sound, and nothing else asks it for a drum. The song's steps make no presses, except in the demo. The sound is the drum if a free hand can reach, and otherwise the click. Whenever the speaker picks a voice for that sound, it picks the matching one.
-- **Only tested:** that a key, a mouse or a finger makes one press, that no other control makes any, and everything after the voice is picked. A recording of Web Audio's output shows that each of the twenty drums and the click is heard once, begins within 1 ms and speaks within 5. Other tests show that the samples are ready in advance, and that a first press wakes the browser's audio.
-- **Not kept** for a key or a mouse press that the browser is slow to wake the audio for. Only the last 80 ms of presses are heard when it wakes, so that one hand's drums don't all sound at once, and that's only tested.
-- **A limit:** a press in the page's first moments may wait for its samples to be made.
-- **Not checked:** the delay that the browser and the device add, and whether it sounds good.
+- **Proved:** a press asks the speaker for exactly one sound, and nothing else asks it for a drum. The song's steps make no presses, except in the demo. The sound is the drum if a free hand can reach, and otherwise the click. Whenever the speaker picks a voice for that sound, it picks the matching one. When the main button or a finger is found to land on a drum, it makes one press, unless it's a finger and the speaker says that the sound is asleep. Then it makes none.
+- **Only tested:** which drum a pointer lands on, whether the sound is asleep, that a key or an assistive tool makes one press, that a pointer's own click makes no second one, that no other control makes any, and everything after the voice is picked. A recording of Web Audio's output shows that each of the twenty drums and the click is heard once, begins within 1 ms and speaks within 5. Other tests show that the samples are ready in advance, and that a first key, click or tap wakes the browser's audio.
+- **Not kept** if the browser is slow to wake the audio for a key, a mouse or an assistive tool. Only the last 80 ms of those presses are heard when it wakes, so that one hand's drums don't all sound at once, and that's only tested.
+- **Limits:** a press in the page's first moments may wait for its samples to be made. And if a pointer lifts from the stage with no click of its own, an assistive tool's click in the next half second may be taken for that one.
+- **Not checked:** the delay that the browser and the device add, whether it sounds good, and real assistive tools. The tests imitate their events.
 
 ### No hand hits two drums at once
 
@@ -60,13 +60,18 @@ Each proof holds for any presses at any times. Those about the page rely on Stet
 - **Proved:** no open socket would have rescued more of the round's misses, and none that rescues as many would have left fewer. A round keeps every press until an arm grows or the song starts, and the next begins with none. There are two arms at first, and one more after each pass of verse and chorus, until there are eight. No two share a socket. The counts of hits and misses are right, and so is what's recorded of each arm's rescues.
 - **Only tested:** how a tie on both counts is broken, and what two arms alone would have landed. A replay chooses among able hands as the drummer does, so that part of it is only tested too. All three are compared with a slow, plain drummer over whole random songs.
 
+### Only starting afresh takes an arm away
+
+- **Proved:** the song is started only by the functions for Start over, Watch a demo and the main button, and the main button's never starts it during the song. The functions for Band and Take over leave the show exactly as it was.
+- **Only tested:** that each control calls the right function, and that none puts in a fresh or an old show by itself. The tests use Band, Pause, Resume and leaving the tab with each number of arms, and Take over with three and with eight.
+
 ### The rest
 
-The song's timing, the band, the demo and everything that's shown are only tested. That includes the sticks landing on their drums, the counts as they're printed, the captions and the fit on a phone.
+The song's timing, the band, the demo and everything that's shown are only tested. That includes the sticks landing on their drums, the counts as they're printed, the words that ask for a tap, the captions and the fit on a phone. The list of drums that are out of reach is tested for all 210 sets of eight arms.
 
 ## The code
 
-It's all in site/src, apart from the scripts in site/test, which listen to the built page. Plain `stet test` leaves those out, and only they would notice a late sound.
+It's all in site/src, apart from the scripts in site/test, which listen to the built page and send it a real browser's events. Plain `stet test` leaves those out, and only they would notice a late sound.
 
 | | |
 |-|-|
@@ -74,6 +79,7 @@ It's all in site/src, apart from the scripts in site/test, which listen to the b
 | audio/ | The synthesizer, each drum's recipe, the band's tune and the speaker. |
 | picture/ | The drawings, in SVG, and where an arm's joints are. |
 | session.stet | The page's state, its clock, and what a press does. |
+| pointers.stet | Which landings and clicks are presses, and when the page asks for a tap. |
 | app.stet, stage.stet, controls.stet | The views that put those together. |
 
 It uses Stet's look and icons. It leaves out widgets/shortcuts, since a drum goes by where its key is and not by its letter, and widgets/toasts and widgets/dialog, which would cover drums that are being played. It has no tables, menus or tooltips.
