@@ -38,8 +38,10 @@ pub fn land_on(drum: Drum, event: PointerEvent) {
     not (event.touch or event.pen) or last Speaker.is_asleep returned false
   }
 
-  // Nothing else keeps the main button from making its one press.
-  claim event.button != 0 or Speaker.is_asleep returned true or session.press(drum) called
+  // Nothing else keeps a finger or the main button from making its one press.
+  claim event.button != 0
+    or ((event.touch or event.pen) and Speaker.is_asleep returned true)
+    or session.press(drum) called
   claim session.press.calls.size <= 1
 
   if event.button == 0 and not would_sound_late(event) { session.press(drum) }
