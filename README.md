@@ -21,6 +21,18 @@ To run it, with Node 22.15 or later:
     stet test --scripts # needs Chromium, and listens to the built page too
     stet prove
 
+## The loop
+
+The loop is two bars of sixteenths: 32 steps, 4 seconds. It starts with each verse and goes round four times, to the end of the chorus. It rests in every other bar, in the warm-up and the encore, and while paused.
+
+- **Record (Z)** is off at first. While it's on and the song is playing, each of your presses is also written as a note on the nearest sixteenth, whether it hit or clicked. Nothing is written if that sixteenth is outside a verse or chorus, already has that drum, or already has eight notes.
+- **Each note is played as a press,** beginning the next time round, so an early press is never echoed. It needs a free hand, may click, counts, and is studied for the next arm. A step's notes go in the order they were written.
+- **Undo (Backspace)** removes the latest layer that has any notes. A layer is all that's written between switching Record on and off, even across a pause or Start over. **Clear** empties the loop for good. Neither changes Record, or takes back anything that's been played.
+- **The loop is kept** until a reload. Record goes off by itself only when the song ends or a demo starts.
+- **In a demo,** even a paused one, the loop is silent and its controls are unavailable. They come back with Take over, Start over or the end of the song.
+- **The picture** has a bar for each step, as tall as the step is full, and lights the one that's playing. While Record is on, its panel and the stage's edge are red.
+- Resuming goes back to the start of the sixteenth that was paused in, as it does for the band, but doesn't play its notes again. After a stall of a sixteenth or more, the song goes on from where it was, so a press that was held up goes on the step that was held up.
+
 ## How the drummer decides
 
 - A hand is *free* 90 ms after its last stroke. It can *reach* a drum that's inside its arm's circle, if it has had time to travel there from its last drum. The circle is centered out on the arm's own side, and not on its socket.
