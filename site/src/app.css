@@ -1,6 +1,6 @@
 main {
   display: grid;
-  grid-template: minmax(0, 1fr) auto / minmax(0, 1fr);
+  grid-template: minmax(0, 1fr) auto auto / minmax(0, 1fr);
   height: 100dvh;
   background: var(--ink);
   color: var(--cream);

@@ -1,15 +1,17 @@
 import ./audio/speaker { Speaker }
 import ./audio/web_speaker { WebSpeaker }
 import ./controls { Controls }
+import ./loop_panel { LoopPanel }
 import ./pointers
 import ./rules/kit { Drum }
+import ./rules/looper { Looper }
 import ./rules/show { Show }
 import ./session
 import ./stage { Stage }
 
 with Speaker = WebSpeaker {}
 
-// No drum sounds unless it's been pressed, by a person or by the demo.
+// No drum sounds unless it's been pressed, by a person, the loop or the demo.
 claim never uses Speaker.play except [session.press]
 
 // Nor does a hand move, or a miss count.
@@ -28,6 +30,13 @@ claim never uses session.start except [
 // A fresh show would free every hand, and forget every miss.
 claim never uses Show.new except [session.first_show]
 
+// Only the player's own presses are recorded, so the loop never records itself or the demo.
+claim never uses Looper.write except [session.press_and_record]
+claim never uses session.press_and_record except [handle_key, pointers.land_on, pointers.click]
+
+// A fresh loop would have lost its notes.
+claim never uses Looper.new except [session.first_looper]
+
 task tend_sound {
   Speaker.prepare()
   await pointers.watch_sound()
@@ -37,12 +46,23 @@ fn handle_key(event: KeyEvent) {
   if event.ctrl or event.meta or event.alt { return }
   if Drum.for_key(event.code) is some(drum) {
     event.prevent_default()
-    if not event.repeat { session.press(drum) }
+    if not event.repeat { session.press_and_record(drum) }
+  } else if event.code == "KeyZ" {
+    use_loop_key(event, () => session.set_recording(not session.looper.is_recording))
   } else if event.code == "Space" and event.target_is_self {
     // A control that has the focus gets Space for itself.
     event.prevent_default()
     if not event.repeat { session.play_or_pause() }
   }
+}
+
+fn use_loop_key(event: KeyEvent, act: fn()) {
+  event.prevent_default()
+  if event.repeat { return }
+  act()
+
+  // Another control may have the focus, and would take Space for itself.
+  if not event.target_is_self { Window.focus("play") }
 }
 
 view Page() {
@@ -70,6 +90,7 @@ view Page() {
       if pointers.needs_tap { <p>"Tap to wake the kit"</p> }
     </div>
     <p class="turn-hint">"Turn sideways for bigger drums."</p>
+    <LoopPanel/>
     <Controls/>
   </main>
 }

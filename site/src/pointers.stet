@@ -44,7 +44,7 @@ pub fn land_on(drum: Drum, event: PointerEvent) {
     or session.press(drum) called
   claim session.press.calls.size <= 1
 
-  if event.button == 0 and not would_sound_late(event) { session.press(drum) }
+  if event.button == 0 and not would_sound_late(event) { session.press_and_record(drum) }
 }
 
 // These four hear the whole stage.
@@ -68,7 +68,7 @@ pub fn click(event: PointerEvent) {
   if is_from_pointer(event) {
     @pointer = :idle
   } else if drum_under(event) is some(drum) {
-    session.press(drum)
+    session.press_and_record(drum)
   }
 }
 

@@ -6,6 +6,7 @@ import ./picture/timing { settle_ms }
 import ./rules/arm { Arm, Millis, Press }
 import ./rules/drummer { Drummer, Outcome }
 import ./rules/kit { Drum }
+import ./rules/looper { Beat, Looper, nearest_step }
 import ./rules/show { Show }
 import ./rules/song { Step, step_ms }
 
@@ -15,14 +16,19 @@ const trace_ms = 900
 // `hand_was` is the arm that made a clean hit, as it was just before.
 pub data Stroke { key id: Int, press: Press, outcome: Outcome, hand_was: Arm? }
 
-// This has a name so that app.stet can claim that nothing else makes a show.
+// These have names so that app.stet can claim that nothing else makes a show or a loop.
 fn first_show() -> Show { Show() }
+fn first_looper() -> Looper { Looper() }
 
 pub var show = first_show()
+pub var looper = first_looper()
 pub var is_paused = false
 pub var has_band = true
 pub var is_demo = false
 var songs_started = 0
+
+// When the song's current step was due.
+var step_due_at = 0
 
 // The band has been given its notes for this many steps of the song.
 var steps_cued = 0
@@ -40,7 +46,22 @@ pub var grown_at: Millis = 0
 
 pub fn age(stroke: Stroke) -> Int { Int(@now) - stroke.press.time }
 
-pub fn press(drum: Drum) {
+// The player's own presses come this way, and the loop's and the demo's don't.
+pub fn press_and_record(drum: Drum) {
+  claim press(drum) called and press.calls.size == 1
+
+  press(drum)
+  record(drum)
+}
+
+fn record(drum: Drum) {
+  :song(current) = @show.phase else return
+  if @is_paused { return }
+  step = nearest_step(current, @now - @step_due_at) else return
+  @looper.write(drum, Beat { song: @songs_started, step })
+}
+
+fn press(drum: Drum) {
   claim Speaker.play.calls.size == 1 and Show.play.calls.size == 1
   claim strike(drum) called
 
@@ -92,6 +113,7 @@ pub fn start(as_demo: Bool = false) {
   @show.start()
   @is_paused = false
   @is_demo = as_demo
+  if as_demo { @looper.set_recording(false) }
   @songs_started += 1
   @steps_cued = 0
 }
@@ -117,6 +139,12 @@ pub fn set_band(is_on: Bool) {
   @has_band = is_on
 }
 
+pub fn set_recording(is_on: Bool) {
+  claim identical(@show, old @show)
+
+  if not @is_demo { @looper.set_recording(is_on) }
+}
+
 task keep_time {
   run while @is_playing
   restart on @songs_started
@@ -127,7 +155,8 @@ task keep_time {
   while @is_playing {
     // Each step is timed from when the last was due, so lateness doesn't add up. But after a stall
     // the song carries on from where it was, and doesn't rush to catch up.
-    due = (if Int(@now) - due < step_ms { due } else { Int(@now) }) + step_ms
+    @step_due_at = if Int(@now) - due < step_ms { due } else { Int(@now) }
+    due = @step_due_at + step_ms
     cue_band(1, due - @now)
     animate()
     await sleep(Duration.from_ms(due - @now))
@@ -147,15 +176,25 @@ fn cue_band(steps_ahead: Int, delay_ms: Int) {
 }
 
 fn advance() {
-  // The song presses no drum by itself, except in the demo.
-  claim if not old @is_demo { press never called }
+  // The song presses no drum by itself, except for the demo or the loop.
+  claim if not old @is_demo and old @looper.notes.is_empty() { press never called }
 
   arms_grown = @show.growths.size
   @show.advance()
   if @show.growths.size > arms_grown { @grown_at = @now }
-  if @is_demo and @show.position() is some(position) {
-    for drum in demo.drums_at(position) { press(drum) }
+  :song(step) = @show.phase else return finish()
+  drums = if @is_demo {
+    demo.drums_at(song.position(step))
+  } else {
+    @looper.drums_at(Beat { song: @songs_started, step })
   }
+
+  for drum in drums { press(drum) }
+}
+
+fn finish() {
+  @is_demo = false
+  @looper.set_recording(false)
 }
 
 task pause_when_hidden {

@@ -41,7 +41,7 @@ test("once arms have grown, each of the twenty drums has a voice of its own", as
   const clips = await record(262, async player => {
     // A drum that has been missed mustn't keep the click as its sound.
     await playEachKey(player)
-    await player.page.evaluate(`document.querySelector("[role=switch]").click()`)
+    await player.page.evaluate(`document.querySelector("footer [role=switch]").click()`)
     await player.page.press(" ")
     await player.wait(61_000)
     await playEachKey(player)

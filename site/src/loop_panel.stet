@@ -1,0 +1,29 @@
+// What's in the loop, and its controls.
+import ./session
+
+pub view LoopPanel() {
+  live notes = session.looper.notes.size
+
+  <div class="loop" role="group" aria-label="The loop">
+    <p id="loop-size">
+      "Loop: " if @notes == 0 { "empty" } else { {@notes.with_noun("note", "notes")} }
+    </p>
+    <label>
+      <input
+        type="checkbox"
+        role="switch"
+        aria-keyshortcuts="Z"
+        checked={session.looper.is_recording}
+        disabled={session.is_demo}
+        on.change={
+          session.set_recording(checked)
+          give_space_back()
+        }
+      />
+      <span>"Record" <kbd aria-hidden="true">"Z"</kbd></span>
+    </label>
+  </div>
+}
+
+// A control that kept the focus would take Space for itself.
+fn give_space_back() { Window.focus("play") }

@@ -1,0 +1,177 @@
+// The tests whose titles begin with a number are the cases that the loop was asked for with.
+import test_tabs { BrowserTab, css, open_tab, wait }
+import ./audio/speaker { Sound, Speaker }
+import ./helpers { SilentSpeaker, heard }
+
+with test_tabs, Speaker = SilentSpeaker {}
+
+// Plays the page by the song's clock, in milliseconds.
+type Player { tab: BrowserTab, time: Int = 0 }
+
+fn start_recording() -> Player {
+  tab = open_tab("/")
+  tab.set_frame_rate(4)
+  tab.click("Record")
+  tab.click("Start the song")
+  Player { tab }
+}
+
+// Waits until `time`, and returns what was heard on the way and when. It looks just before each
+// step and on it, so a sound between steps shows as a millisecond early.
+fn Player.listen_to(edit self, time: Int) -> List<(Int, Sound)> {
+  var sounds = List<(Int, Sound)>(), count = Speaker.play.calls.size
+  while @time < time {
+    @skip_to(min(time, @time + max(124 - @time % 125, 1)))
+    if Speaker.play.calls.size == count { continue }
+    for sound in heard()[count..] { sounds.push((@time, sound)) }
+    count = Speaker.play.calls.size
+  }
+
+  sounds
+}
+
+fn Player.skip_to(edit self, time: Int) {
+  wait(Duration.from_ms(time - @time))
+  @time = time
+}
+
+// Presses the keys at one instant, and returns what's heard at once.
+fn Player.press_at(edit self, time: Int, keys: Str) -> ignorable List<Sound> {
+  @skip_to(time)
+  earlier = heard().size
+  for key in keys.words() { @tab.press(key) }
+  heard()[earlier..]
+}
+
+// Clicks a button that starts the song from the top.
+fn Player.start(edit self, button: Str) {
+  @tab.click(button)
+  @time = 0
+}
+
+fn Player.size(self) -> Text { @tab.texts(css("#loop-size")).join("") }
+fn Player.score(self) -> Text { @tab.texts(css(".score div")).join(", ") }
+fn Player.is_recording(self) -> Bool { @tab.is_checked("Record") }
+
+test "1: a note comes round in every verse and chorus, and in the next song" {
+  set_time_limit(120s)
+  var player = start_recording()
+  expect player.size() == "Loop: empty"
+  expect player.press_at(3040, "f") == [:hit(:snare)]
+  player.press_at(4000, "z")
+  expect player.size() == "Loop: 1 note" and not player.is_recording()
+  expect player.listen_to(28_000)
+    == [7000, 11_000, 15_000, 23_000, 27_000].map(time => (time, Sound.hit(:snare)))
+  player.skip_to(140_000)
+  expect player.score() == "Hits 28, Misses 0"
+  player.skip_to(170_000)
+  expect heard().size == 28
+  player.start("Play again")
+  expect player.listen_to(4000) == [(3000, :hit(:snare))]
+}
+
+test "2: a press goes on the nearest sixteenth, and an early one isn't echoed" {
+  set_time_limit(120s)
+  var player = start_recording()
+  expect player.press_at(1000, "s") == [:hit(:floor_tom)]
+  expect player.press_at(1970, "d") == [:hit(:kick)] and player.listen_to(2560).is_empty()
+  expect player.press_at(2560, "j") == [:hit(:hi_hat)] and player.listen_to(3065).is_empty()
+  expect player.press_at(3065, "f") == [:hit(:snare)]
+  expect player.listen_to(9000)
+    == [(6000, :hit(:kick)), (6500, :hit(:hi_hat)), (7125, :hit(:snare))]
+  expect player.press_at(17_970, "g") == [:hit(:high_tom)] and player.size() == "Loop: 3 notes"
+  expect player.listen_to(25_900)
+    == [(22_000, :hit(:kick)), (22_500, :hit(:hi_hat)), (23_125, :hit(:snare))]
+  player.skip_to(139_999)
+  expect player.is_recording()
+  player.skip_to(140_000)
+  expect not player.is_recording() and player.size() == "Loop: 3 notes"
+}
+
+test "3: the loop's misses are studied, and the new arm rescues them" {
+  var player = start_recording()
+  chord: List<Sound> = [:hit(:hi_hat), :hit(:snare), :click(:kick)]
+  expect player.press_at(3000, "j f d") == chord
+  player.press_at(4000, "z")
+  expect player.listen_to(20_000)
+    == [7000, 11_000, 15_000].flat_map(time => chord.map(sound => (time, sound)))
+  expect player.score() == "Hits 8, Misses 4"
+  expect player.tab.texts(css(".caption > *"))
+    == ["One more arm, at the left ribs!", "It would have rescued 4 of 4 misses."]
+  expect player.listen_to(24_000)
+    == [(23_000, :hit(:hi_hat)), (23_000, :hit(:snare)), (23_000, :hit(:kick))]
+}
+
+test "4: the loop can leave the player without a hand" {
+  var player = start_recording()
+  player.press_at(2000, "d j")
+  player.press_at(4000, "z")
+  expect player.listen_to(6040) == [(6000, :hit(:kick)), (6000, :hit(:hi_hat))]
+  expect player.press_at(6040, "f") == [:click(:snare)]
+  expect player.press_at(6500, "f") == [:hit(:snare)] and player.size() == "Loop: 2 notes"
+}
+
+test "7: the loop rests in a pause, and is kept through Start over" {
+  var player = start_recording()
+  player.press_at(3000, "f")
+  player.press_at(5060, "space")
+  wait(5s)
+  player.tab.press("j")
+  wait(5s)
+  expect heard() == [:hit(:snare), :hit(:hi_hat)] and player.size() == "Loop: 1 note"
+
+  // The song goes on from the start of the step that it was paused in.
+  player.tab.press("space")
+  player.time = 5000
+  expect player.listen_to(8000) == [(7000, :hit(:snare))]
+  player.start("Start over")
+  expect player.is_recording() and player.score() == "Hits 0, Misses 0"
+  expect player.listen_to(4000) == [(3000, :hit(:snare))]
+}
+
+test "an early press isn't echoed after a pause, but is played after Start over" {
+  var player = start_recording()
+  player.press_at(2970, "f space")
+  wait(1s)
+  if each(true, false) {
+    player.tab.press("space")
+    player.time = 2875
+    expect player.listen_to(8000) == [(7000, :hit(:snare))]
+  } else {
+    player.start("Start over")
+    expect player.listen_to(4000) == [(3000, :hit(:snare))]
+  }
+}
+
+test "a pause on a note doesn't play it twice, and a press as the song resumes joins that step" {
+  var player = start_recording()
+  player.press_at(3000, "f")
+  player.press_at(7010, "space")
+  wait(1s)
+  expect player.press_at(7010, "space j") == [:hit(:hi_hat)]
+  player.time = 7000
+  expect player.listen_to(12_000) == [(11_000, :hit(:snare)), (11_000, :hit(:hi_hat))]
+}
+
+test "a mouse and an assistive tool are recorded too, and the loop plays without the band" {
+  set_time_limit(120s)
+  var player = start_recording()
+  player.tab.click("Band")
+  player.skip_to(3000)
+  player.tab.click(css("#drum-snare"))
+  player.skip_to(4000)
+  player.tab.fire_event(css("#drum-gong"), "click")
+  expect player.listen_to(9000) == [(7000, :hit(:snare)), (8000, :click(:gong))]
+}
+
+test "Record is off at first, nothing is written in the warm-up, and a reload drops the loop" {
+  var player = Player { tab: open_tab("/") }
+  expect not player.is_recording()
+  player.press_at(3000, "z f")
+  expect player.is_recording() and player.size() == "Loop: empty"
+  player.start("Start the song")
+  player.press_at(3000, "f")
+  expect player.size() == "Loop: 1 note"
+  player.tab.reload()
+  expect not player.is_recording() and player.size() == "Loop: empty"
+}
