@@ -34,7 +34,9 @@ claim never uses Show.new except [session.first_show]
 claim never uses Looper.write except [session.press_and_record]
 claim never uses session.press_and_record except [handle_key, pointers.land_on, pointers.click]
 
-// A fresh loop would have lost its notes.
+// Only Undo and Clear take a note away. A fresh loop would have lost them all.
+claim never uses Looper.undo except [session.undo_layer]
+claim never uses Looper.clear except [session.clear_loop]
 claim never uses Looper.new except [session.first_looper]
 
 task tend_sound {
@@ -49,6 +51,8 @@ fn handle_key(event: KeyEvent) {
     if not event.repeat { session.press_and_record(drum) }
   } else if event.code == "KeyZ" {
     use_loop_key(event, () => session.set_recording(not session.looper.is_recording))
+  } else if event.code == "Backspace" {
+    use_loop_key(event, () => session.undo_layer())
   } else if event.code == "Space" and event.target_is_self {
     // A control that has the focus gets Space for itself.
     event.prevent_default()

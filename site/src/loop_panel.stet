@@ -22,7 +22,23 @@ pub view LoopPanel() {
       />
       <span>"Record" <kbd aria-hidden="true">"Z"</kbd></span>
     </label>
+    <EraseButton label="Undo" shortcut="Backspace" on.press={session.undo_layer()}/>
+    <EraseButton label="Clear" on.press={session.clear_loop()}/>
   </div>
+}
+
+view EraseButton(label: Str, shortcut: Str? = none, on.press) {
+  <button
+    aria-keyshortcuts={shortcut}
+    disabled={not session.can_erase}
+    on.click={
+      on.press()
+      give_space_back()
+    }
+  >
+    {label}
+    if shortcut is some(name) { <kbd aria-hidden="true">{name}</kbd> }
+  </button>
 }
 
 // A control that kept the focus would take Space for itself.

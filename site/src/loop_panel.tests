@@ -53,6 +53,10 @@ fn Player.size(self) -> Text { @tab.texts(css("#loop-size")).join("") }
 fn Player.score(self) -> Text { @tab.texts(css(".score div")).join(", ") }
 fn Player.is_recording(self) -> Bool { @tab.is_checked("Record") }
 
+fn Player.available(self) -> List<Str> {
+  ["Record", "Undo", "Clear"].filter(control => @tab.is_enabled(control))
+}
+
 test "1: a note comes round in every verse and chorus, and in the next song" {
   set_time_limit(120s)
   var player = start_recording()
@@ -111,6 +115,38 @@ test "4: the loop can leave the player without a hand" {
   expect player.press_at(6500, "f") == [:hit(:snare)] and player.size() == "Loop: 2 notes"
 }
 
+test "5: Undo removes the latest layer that has any notes" {
+  var player = start_recording()
+  for (time, key) in [(2000, "d"), (4000, "z"), (5000, "z")] { player.press_at(time, key) }
+  expect player.press_at(6030, "d") == [:click(:kick)]
+  player.press_at(7000, "f")
+  expect player.size() == "Loop: 2 notes"
+  for time in [7500, 7600, 7700] { player.press_at(time, "z") }
+  player.press_at(8000, "backspace")
+  expect player.size() == "Loop: 1 note" and player.listen_to(12_000) == [(10_000, :hit(:kick))]
+  player.press_at(12_000, "backspace")
+  expect player.size() == "Loop: empty" and player.available() == ["Record"]
+  screen = player.tab.screen()
+  player.press_at(13_000, "backspace")
+  expect player.tab.screen() == screen and player.listen_to(16_000).is_empty()
+  expect player.score() == "Hits 4, Misses 1"
+}
+
+test "6: a step holds eight notes, and Clear takes back nothing that's been played" {
+  var player = start_recording()
+  expect player.press_at(3000, "l k j h g f d s a").size == 9 and player.size() == "Loop: 8 notes"
+  chord: List<Sound> = [
+    :hit(:conga), :click(:open_hat), :hit(:hi_hat), :click(:low_tom),
+    :click(:high_tom), :click(:snare), :click(:kick), :click(:floor_tom),
+  ]
+  expect player.listen_to(8000) == chord.map(sound => (7000, sound))
+  player.tab.click("Clear")
+  expect player.size() == "Loop: empty" and player.listen_to(12_000).is_empty()
+  expect player.score() == "Hits 4, Misses 13" and player.is_recording()
+  player.press_at(12_000, "f")
+  expect player.size() == "Loop: 1 note"
+}
+
 test "7: the loop rests in a pause, and is kept through Start over" {
   var player = start_recording()
   player.press_at(3000, "f")
@@ -127,6 +163,75 @@ test "7: the loop rests in a pause, and is kept through Start over" {
   player.start("Start over")
   expect player.is_recording() and player.score() == "Hits 0, Misses 0"
   expect player.listen_to(4000) == [(3000, :hit(:snare))]
+}
+
+test "8: a demo leaves the loop alone, and it joins in after Take over" {
+  set_time_limit(120s)
+  var player = Player { tab: open_tab("/") }
+  player.tab.set_frame_rate(4)
+  player.start("Watch a demo")
+  usual_demo = player.listen_to(6560)
+  player.tab.close()
+
+  player = start_recording()
+  player.press_at(3000, "f")
+  player.skip_to(141_000)
+  player.tab.click("Record")
+  expect player.is_recording() and player.available() == ["Record", "Undo", "Clear"]
+  player.start("Watch a demo")
+  expect not player.is_recording() and player.available().is_empty()
+  player.press_at(0, "z backspace")
+  expect not player.is_recording() and player.listen_to(6560) == usual_demo
+  player.tab.click("Take over")
+  expect player.size() == "Loop: 1 note" and player.available() == ["Record", "Undo", "Clear"]
+  expect player.listen_to(8000) == [(7000, :hit(:snare))]
+}
+
+test "the controls are unavailable in a paused demo, and come back when it ends or is started over" {
+  set_time_limit(120s)
+  var player = start_recording()
+  player.press_at(3000, "f")
+  player.skip_to(141_000)
+  player.start("Watch a demo")
+  player.press_at(3000, "j space z backspace")
+  expect player.available().is_empty() and not player.is_recording()
+  player.tab.press("space")
+  if each(true, false) { wait(138s) } else { player.start("Start over") }
+  expect player.available() == ["Record", "Undo", "Clear"] and player.size() == "Loop: 1 note"
+}
+
+test "holding Z or Backspace acts once, and a browser's shortcut not at all" {
+  var player = start_recording()
+  player.press_at(3000, "f z z j z z k ctrl+z ctrl+backspace")
+  expect player.is_recording() and player.size() == "Loop: 3 notes"
+  for key in ["z", "backspace"] {
+    player.tab.key_down(key)
+    player.tab.key_repeat(key)
+    player.tab.key_up(key)
+  }
+
+  expect not player.is_recording() and player.size() == "Loop: 2 notes"
+}
+
+test "after any of the loop's controls, Space pauses the song and the keys still play" {
+  var player = start_recording()
+  player.press_at(3000, "f")
+  (control, key) = each(
+    ("Record", ""),
+    ("Undo", ""),
+    ("Clear", ""),
+    ("Record", "space"),
+    ("Undo", "enter"),
+    ("Clear", "space"),
+    ("Record", "z"),
+    ("Undo", "backspace"),
+    ("Start over", "z"),
+  )
+  if key == "" { player.tab.click(control) } else { player.tab.press_in(control, key) }
+  is_switch = control == "Record" or key == "z"
+  expect player.press_at(4000, "space j") == [:hit(:hi_hat)] and player.tab.is_visible("Resume")
+  expect player.is_recording() != is_switch
+  expect player.size() == if is_switch { "Loop: 1 note" } else { "Loop: empty" }
 }
 
 test "an early press isn't echoed after a pause, but is played after Start over" {

@@ -34,6 +34,7 @@ var step_due_at = 0
 var steps_cued = 0
 
 pub live is_playing = @show.phase is :song(_) and not @is_paused
+pub live can_erase = not @is_demo and not @looper.notes.is_empty()
 pub live section = @show.position().map(position => position.section())
 
 // The time that the picture shows, and the presses whose effects can still be seen then.
@@ -143,6 +144,18 @@ pub fn set_recording(is_on: Bool) {
   claim identical(@show, old @show)
 
   if not @is_demo { @looper.set_recording(is_on) }
+}
+
+pub fn undo_layer() {
+  claim identical(@show, old @show)
+
+  if not @is_demo { @looper.undo() }
+}
+
+pub fn clear_loop() {
+  claim identical(@show, old @show)
+
+  if not @is_demo { @looper.clear() }
 }
 
 task keep_time {

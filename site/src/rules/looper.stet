@@ -49,6 +49,9 @@ pub type Looper {
 }
   claim every note in @notes { note.slot() is not none and note.layer <= @layer }
   claim every slot: Slot { @notes.count(note => note.slot() == slot) <= 8 }
+  claim every later in 0..@notes.size {
+    every earlier in 0..later { @notes[earlier].layer <= @notes[later].layer }
+  }
   // No step has a drum twice.
   claim every slot: Slot {
     every drum: Drum {
@@ -94,6 +97,21 @@ pub fn Looper.write(edit self, drum: Drum, beat: Beat) {
   if @fullness(slot) >= most_notes { return }
   if @notes.any(note => note.slot() == slot and note.drum == drum) { return }
   @notes.push(Note { drum, written_on: beat, layer: @layer })
+}
+
+// Removes the latest layer that has any notes.
+pub fn Looper.undo(edit self) {
+  claim @notes == (old @notes).filter(note => (old @notes).any(other => other.layer > note.layer))
+  claim @is_recording == old @is_recording and @layer == old @layer
+
+  latest = @notes.last()?.layer else return
+  @notes.retain(note => note.layer != latest)
+}
+
+pub fn Looper.clear(edit self) {
+  claim @notes.is_empty() and @is_recording == old @is_recording and @layer == old @layer
+
+  @notes.clear()
 }
 
 pub fn Looper.fullness(self, slot: Slot) -> Int { @notes.count(note => note.slot() == slot) }

@@ -59,3 +59,20 @@ test "a step keeps its first eight drums, once each and in order" {
 
   expect looper.drums_at(on(80)) == Drum.all.reversed()[..8] and looper.notes.size == 8
 }
+
+test "what's written after an Undo is a layer of its own, and empty layers are passed over" {
+  var looper = recording()
+  for drum in [Drum.kick, :snare, :gong] {
+    looper.write(drum, on(16))
+    for is_on in [false, true, false, true] { looper.set_recording(is_on) }
+  }
+
+  looper.undo()
+  looper.write(:bell, on(16))
+  looper.write(:gong, on(16))
+  expect looper.drums_at(on(48)) == [:kick, :snare, :bell, :gong]
+  for left in [2, 1, 0, 0] {
+    looper.undo()
+    expect looper.notes.size == left and looper.is_recording
+  }
+}
