@@ -9,6 +9,7 @@
   --cream: #fff4dc;
   --gold: #ffc93c;
   --pink: #ff7eb0;
+  --red: #ff4557;
   --lilac: #c3b8ee;
   --radius: 12px;
   --font-sans: ui-rounded, "Arial Rounded MT Bold", "Trebuchet MS", system-ui, sans-serif;

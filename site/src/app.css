@@ -7,6 +7,7 @@ main {
 }
 
 .scene { grid-area: 1 / 1; }
+.scene.recording { outline: 0.8vmin solid var(--red); outline-offset: -0.8vmin; }
 
 /* The header lies over the stage's top corners, which the kit leaves empty. */
 header {
@@ -61,13 +62,28 @@ h1 span + span { color: var(--pink); font-size: 1.3em; }
 }
 
 @media (orientation: portrait) and (max-width: 600px) {
-  h1 { font-size: 5vh; }
+  h1 { font-size: 3.8vh; }
   header { padding: 1.2rem; }
   .turn-hint { display: block; }
 }
 
 /* On a short phone the title would cover the cymbals. */
-@media (orientation: portrait) and (max-height: 660px) {
+@media (orientation: portrait) and (max-height: 780px) {
   h1 { font-size: 1.1rem; }
   header { padding: 0.6rem; }
+}
+
+/* A phone on its side has no height to spare, so the loop's panel stands beside the kit. */
+@media (max-height: 560px) and (min-aspect-ratio: 3 / 2) {
+  main { --panel-width: clamp(7.4rem, 19vw, 10.5rem); }
+  .scene, .wake-hint { padding-right: var(--panel-width); }
+
+  /* The scenery goes on behind the panel. */
+  .scene { overflow: hidden; }
+  .scene :global(#stage) { overflow: visible; }
+}
+
+/* There the kit may reach the left edge, and the title would cover the cymbals. */
+@media (max-height: 560px) and (min-aspect-ratio: 3 / 2) and (max-aspect-ratio: 7 / 4) {
+  h1 { font-size: 2.1vw; }
 }

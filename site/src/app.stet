@@ -82,6 +82,7 @@ view Page() {
     </header>
     <div
       class="scene"
+      class.recording={session.looper.is_recording}
       role="presentation"
       on.pointerdown={pointers.land(event)}
       on.pointerup={pointers.lift(event)}

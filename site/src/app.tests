@@ -161,10 +161,12 @@ const windows: List<(Int, Int)> = [
   (320, 568), (360, 700), (568, 320), (667, 375), (740, 360), (920, 600), (1110, 700),
 ]
 
-// Checks that the footer's parts are in the window and clear of each other, and finds the kit.
+// Checks that the loop's parts and the footer's are in the window and clear of each other, and
+// finds the kit.
 fn kit_in(tab: BrowserTab, width: Int, height: Int) -> BoundingBox {
   tab.resize(width, height)
-  parts = tab.bounding_boxes(css(".timeline, .credits li > *, .caption > *, .buttons > *"))
+  parts =
+    tab.bounding_boxes(css(".loop > *, .timeline, .credits li > *, .caption > *, .buttons > *"))
   for index, box in parts {
     expect box.x >= 0.0 and box.x + box.width <= F64(width) and box.y + box.height <= F64(height)
     expect not parts[..index].any(other => other.overlaps(box))
@@ -197,4 +199,42 @@ test "the longest list of drums that are out of reach fits too" {
   tab = grow_eight_arms("sdfgqwet")
   expect tab.has_text(css(".caption p"), "Out of reach: Sizzle, Timbale.")
   for (width, height) in windows { _ = kit_in(tab, width, height) }
+}
+
+// Each window has the width that the kit was drawn at there, before there was a loop.
+const earlier_kits: List<(Int, Int, F64)> = [
+  (320, 568, 320), (360, 700, 360), (390, 664, 390), (390, 790, 390), (390, 844, 390),
+  (568, 270, 305), (568, 320, 388), (667, 375, 479), (740, 360, 454), (844, 390, 504),
+  (932, 430, 571), (520, 560, 489), (768, 1024, 768), (920, 600, 853), (1110, 700, 979),
+  (1280, 800, 1145), (480, 320, 340), (800, 500, 687),
+]
+
+test "the loop's panel covers no drum, and leaves the kit nine tenths of its size" {
+  set_time_limit(240s)
+  tab = start_song()
+  tab.click("Record")
+  wait(2s)
+  for _ in 0..13 {
+    for key in "qwertyui".chars { tab.press("{key}") }
+    wait(125ms)
+  }
+
+  tab.press("space")
+  wait(2s)
+  expect tab.texts(css("#loop-size")) == ["Loop: 104 notes"]
+  for (width, height, earlier_width) in earlier_kits {
+    kit = kit_in(tab, width, height)
+    expect min(kit.width, kit.height * 1120.0 / 675.0) >= 0.9 * earlier_width
+    drums = tab.bounding_boxes(css(".piece"))
+
+    // In a nearly square window, "Turn sideways" has always lain over the drums.
+    covers = if width == 520 { ".loop, h1, .score" } else { ".loop, h1, .score, .turn-hint" }
+    for cover in tab.bounding_boxes(css(covers)) {
+      expect not drums.any(drum => drum.overlaps(cover))
+    }
+
+    expect not tab.bounding_box(css(".loop")).overlaps(tab.bounding_box(css(".score")))
+    expect not tab.overflows_horizontally(css("html, .loop, .loop > *, .buttons > *"))
+    expect tab.texts(css(".loop kbd")) == ["Z", "Backspace"]
+  }
 }

@@ -51,3 +51,11 @@ kbd { border: 0; background: #1b0e3022; color: inherit; }
   button { flex: 1; }
   #play { flex-basis: 100%; }
 }
+
+/* On a short phone the buttons share one row, to leave room for the loop's panel. */
+@media (orientation: portrait) and (max-width: 600px) and (max-height: 780px) {
+  footer { padding-block: 0 0.5rem; }
+  .buttons { flex-wrap: nowrap; gap: 0.3rem; }
+  button { min-width: 0; padding: 0; line-height: 1.2; white-space: normal; }
+  #play { flex: 1.3; min-width: 0; }
+}

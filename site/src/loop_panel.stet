@@ -1,13 +1,20 @@
 // What's in the loop, and its controls.
+import ./rules/looper { Slot, most_notes, slots }
 import ./session
 
 pub view LoopPanel() {
   live notes = session.looper.notes.size
 
-  <div class="loop" role="group" aria-label="The loop">
+  <div
+    class="loop"
+    class.recording={session.looper.is_recording}
+    role="group"
+    aria-label="The loop"
+  >
     <p id="loop-size">
       "Loop: " if @notes == 0 { "empty" } else { {@notes.with_noun("note", "notes")} }
     </p>
+    <Steps/>
     <label>
       <input
         type="checkbox"
@@ -24,6 +31,21 @@ pub view LoopPanel() {
     </label>
     <EraseButton label="Undo" shortcut="Backspace" on.press={session.undo_layer()}/>
     <EraseButton label="Clear" on.press={session.clear_loop()}/>
+  </div>
+}
+
+// Each step is a bar, which is as tall as the step is full.
+view Steps() {
+  live fullness = List.filled_by(slots, slot => session.looper.fullness(Slot(slot)))
+
+  <div class="steps" aria-hidden="true">
+    for slot, notes in @fullness key slot {
+      <div class="step" class.playing={session.playing_slot == slot}>
+        if notes > 0 {
+          <div style.height="{F64(notes * 100) / F64(most_notes)}%"></div>
+        }
+      </div>
+    }
   </div>
 }
 

@@ -280,3 +280,53 @@ test "Record is off at first, nothing is written in the warm-up, and a reload dr
   player.tab.reload()
   expect not player.is_recording() and player.size() == "Loop: empty"
 }
+
+fn Player.lit_steps(self) -> List<Int> {
+  List
+    .filled_by(32, slot => slot)
+    .filter(slot => @tab.count(css(".step.playing:nth-child({slot + 1})")) == 1)
+}
+
+test "the picture shows how full each step is" {
+  var player = start_recording()
+  expect player.tab.count(css(".step")) == 32 and player.tab.count(css(".step div")) == 0
+  player.press_at(2000, "d j")
+  player.press_at(5875, "q w e r t y u i")
+  player.press_at(6125, "f")
+  heights = [1, 2, 32].map(
+    step => player.tab.attribute(css(".step:nth-child({step}) div"), "style") else ""
+  )
+  expect heights == ["height: 25%;", "height: 12.5%;", "height: 100%;"]
+  expect player.tab.count(css(".step div")) == 3
+  player.tab.click("Undo")
+  expect player.tab.count(css(".step div")) == 0
+}
+
+test "the picture lights the step that's playing, and none while the loop rests" {
+  var player = start_recording()
+  lit: List<(Int, List<Int>)> = [
+    (1999, []), (2000, [0]), (2125, [1]), (5999, [31]), (6000, [0]), (17_999, [31]), (18_000, []),
+    (21_999, []), (23_000, [8]),
+  ]
+  for (time, steps) in lit {
+    player.skip_to(time)
+    expect player.lit_steps() == steps
+  }
+
+  player.tab.click("Pause")
+  expect player.lit_steps().is_empty()
+  player.tab.reload()
+  player.start("Watch a demo")
+  player.skip_to(3000)
+  expect player.lit_steps().is_empty()
+  player.tab.click("Take over")
+  expect player.lit_steps() == [8]
+}
+
+test "the stage and the panel are marked just while Record is on" {
+  tab = open_tab("/")
+  for marks in [0, 2, 0] {
+    expect tab.count(css(".scene.recording, .loop.recording")) == marks
+    tab.press("z")
+  }
+}

@@ -6,7 +6,7 @@ import ./picture/timing { settle_ms }
 import ./rules/arm { Arm, Millis, Press }
 import ./rules/drummer { Drummer, Outcome }
 import ./rules/kit { Drum }
-import ./rules/looper { Beat, Looper, nearest_step }
+import ./rules/looper { Beat, Looper, nearest_step, slot_at }
 import ./rules/show { Show }
 import ./rules/song { Step, step_ms }
 
@@ -35,6 +35,12 @@ var steps_cued = 0
 
 pub live is_playing = @show.phase is :song(_) and not @is_paused
 pub live can_erase = not @is_demo and not @looper.notes.is_empty()
+
+pub live playing_slot = match @show.phase {
+  :song(step) if not @is_paused and not @is_demo => slot_at(step)
+  else => none
+}
+
 pub live section = @show.position().map(position => position.section())
 
 // The time that the picture shows, and the presses whose effects can still be seen then.
