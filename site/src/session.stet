@@ -13,6 +13,9 @@ import ./rules/song { Step, step_ms }
 // What a press leaves in the picture has gone after this long.
 const trace_ms = 900
 
+// A frame that takes longer than this is a slow one.
+const smooth_frame_ms = 20
+
 // `hand_was` is the arm that made a clean hit, as it was just before.
 pub data Stroke { key id: Int, press: Press, outcome: Outcome, hand_was: Arm? }
 
@@ -229,6 +232,15 @@ fn read_clock() {
   @strokes.retain(stroke => stroke.press.time > faded)
 }
 
+// A browser that's behind with its frames keeps timers waiting, and a step that's late leaves the
+// hands too little time for the next. So on a slow device, the picture gives way to the loop.
+fn would_hold_up_loop() -> Bool {
+  if @playing_slot is none or @looper.notes.is_empty() { return false }
+  time = Clock.monotonic_micros() / 1000
+  last_frame_ms = time - @now
+  time + (if last_frame_ms > smooth_frame_ms { last_frame_ms } else { 0 }) >= @step_due_at + step_ms
+}
+
 // This stops once the picture has settled, so that an idle page draws no frames.
 action animate() {
   restart if running
@@ -236,6 +248,6 @@ action animate() {
   until = Int(@now) + settle_ms
   while @now < until {
     _ = await Window.next_frame()
-    read_clock()
+    if not would_hold_up_loop() { read_clock() }
   }
 }

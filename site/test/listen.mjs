@@ -157,6 +157,29 @@ test("no press has to wait for its sound to be synthesized", () =>
     assert.equal(await page.evaluate("tape.buffersMade()"), prepared)
   }))
 
+test("a full loop starts eight sounds on each step, and a key between them is heard at once", () =>
+  record(11, async ({ page, wait }) => {
+    const sounds = () => page.evaluate("tape.mark().sounds")
+    await page.evaluate(`document.querySelector("footer [role=switch]").click()`)
+    for (const key of "z ") await page.press(key)
+    await wait(2000)
+    for (let step = 0; step < 32; step++) {
+      for (const key of allKeys.slice(step % 13).slice(0, 8)) await page.press(key)
+      await wait(step < 31 ? 125 : 124)
+    }
+
+    for (let step = 0; step < 32; step++) {
+      const earlier = await sounds()
+      await wait(1)
+      assert.equal(await sounds(), earlier + 8)
+      await wait(50)
+      await page.press("f")
+      assert.equal(await sounds(), earlier + 9)
+      await wait(74)
+      assert.equal(await sounds(), earlier + 9)
+    }
+  }))
+
 // Records the count-in, on a page that's busy for `stallMs` from just before the second step.
 async function countIn(stallMs) {
   const [bar] = await record(6, async ({ play, stall, wait }) => {
