@@ -238,3 +238,25 @@ test "the loop's panel covers no drum, and leaves the kit nine tenths of its siz
     expect tab.texts(css(".loop kbd")) == ["Z", "Backspace"]
   }
 }
+
+test "a full loop plays through the song, and its large counts fit" {
+  set_time_limit(600s)
+  tab = start_song()
+  tab.click("Record")
+  wait(2s)
+  for _ in 0..32 {
+    for key in "qetypa;f".chars { tab.press("{key}") }
+    wait(125ms)
+  }
+
+  for time in [11s, 4s, 120s] {
+    wait(time)
+    for (width, height) in windows {
+      _ = kit_in(tab, width, height)
+      score = tab.bounding_box(css(".score"))
+      expect not tab.bounding_boxes(css(".piece, .loop")).any(box => box.overlaps(score))
+    }
+  }
+
+  expect tab.texts(css("#loop-size")) == ["Loop: 256 notes"] and heard().size == 28 * 256
+}

@@ -13,7 +13,7 @@ pub view MissCount(drum: Drum, count: Int) {
     transform="translate({drum.place.x + 29} {drum.place.y + 38})"
   >
     <circle r="14"/>
-    <text y="5">"{count}"</text>
+    <text y="5" class.long={count >= 100}>"{count}"</text>
   </g>
 }
 
@@ -42,7 +42,7 @@ pub view Candidate(socket: Socket, rescued: Int, is_favorite: Bool) {
     <path d={outline(@rest)}/>
     <g transform="translate({@rest.hand.svg()}) scale({if is_favorite { 1.6 } else { 1.0 }})">
       <circle r="19"/>
-      <text y="7">"{rescued}"</text>
+      <text y="7" class.long={rescued >= 100}>"{rescued}"</text>
     </g>
   </g>
 }
