@@ -34,9 +34,17 @@ claim never uses Show.new except [session.first_show]
 claim never uses Looper.write except [session.press_and_record]
 claim never uses session.press_and_record except [handle_key, pointers.land_on, pointers.click]
 
+// Nor is any of the player's presses left out of it.
+claim never uses session.press except [session.press_and_record, session.keep_time]
+
+// Record goes off by itself only as the song starts or ends.
+claim never uses Looper.set_recording except [session.set_recording, session.start, session.finish]
+
 // Only Undo and Clear take a note away. A fresh loop would have lost them all.
 claim never uses Looper.undo except [session.undo_layer]
 claim never uses Looper.clear except [session.clear_loop]
+claim never uses session.undo_layer except [handle_key, loop_panel.undo]
+claim never uses session.clear_loop except [loop_panel.clear]
 claim never uses Looper.new except [session.first_looper]
 
 task tend_sound {

@@ -29,8 +29,8 @@ pub view LoopPanel() {
       />
       <span>"Record" <kbd aria-hidden="true">"Z"</kbd></span>
     </label>
-    <EraseButton label="Undo" shortcut="Backspace" on.press={session.undo_layer()}/>
-    <EraseButton label="Clear" on.press={session.clear_loop()}/>
+    <EraseButton label="Undo" shortcut="Backspace" on.press={undo()}/>
+    <EraseButton label="Clear" on.press={clear()}/>
   </div>
 }
 
@@ -62,6 +62,10 @@ view EraseButton(label: Str, shortcut: Str? = none, on.press) {
     if shortcut is some(name) { <kbd aria-hidden="true">{name}</kbd> }
   </button>
 }
+
+// These have names so that app.stet can claim that no other control takes a note away.
+fn undo() { session.undo_layer() }
+fn clear() { session.clear_loop() }
 
 // A control that kept the focus would take Space for itself.
 fn give_space_back() { Window.focus("play") }

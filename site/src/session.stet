@@ -58,13 +58,26 @@ pub fn age(stroke: Stroke) -> Int { Int(@now) - stroke.press.time }
 
 // The player's own presses come this way, and the loop's and the demo's don't.
 pub fn press_and_record(drum: Drum) {
-  claim press(drum) called and press.calls.size == 1
+  claim press(drum) called and press.calls.size == 1 and record(drum) called
+
+  // The sound comes first, and it's the same drum that's written.
+  claim before Looper.write(_, written, _) { written == drum and press(drum) returned _ }
 
   press(drum)
   record(drum)
 }
 
 fn record(drum: Drum) {
+  // Just while the song is playing, the press is offered to the loop on its nearest sixteenth.
+  claim if old @show.phase is :song(current)
+      and not old @is_paused
+      and nearest_step(current, old @now - old @step_due_at) is some(step) {
+    Looper.write(_, drum, Beat { song: old @songs_started, step }) called
+      and Looper.write.calls.size == 1
+  } else {
+    identical(@looper, old @looper)
+  }
+
   :song(current) = @show.phase else return
   if @is_paused { return }
   step = nearest_step(current, @now - @step_due_at) else return
@@ -74,6 +87,7 @@ fn record(drum: Drum) {
 fn press(drum: Drum) {
   claim Speaker.play.calls.size == 1 and Show.play.calls.size == 1
   claim strike(drum) called
+  claim Speaker.play.calls.map(call => drum_of(call.args.sound)) == [drum]
 
   strike(drum)
   animate()
@@ -120,6 +134,14 @@ fn make_sound(drummer: Drummer, played: Press) {
 
 pub fn start(as_demo: Bool = false) {
   Speaker.wake()
+  rewind(as_demo)
+}
+
+// This is apart from `start` because no claim can see what the speaker changes.
+fn rewind(as_demo: Bool) {
+  claim @looper.notes == old @looper.notes
+  claim @looper.is_recording == (old @looper.is_recording and not as_demo)
+
   @show.start()
   @is_paused = false
   @is_demo = as_demo
@@ -151,18 +173,21 @@ pub fn set_band(is_on: Bool) {
 
 pub fn set_recording(is_on: Bool) {
   claim identical(@show, old @show)
+  claim if old @is_demo { identical(@looper, old @looper) }
 
   if not @is_demo { @looper.set_recording(is_on) }
 }
 
 pub fn undo_layer() {
   claim identical(@show, old @show)
+  claim if old @is_demo { identical(@looper, old @looper) }
 
   if not @is_demo { @looper.undo() }
 }
 
 pub fn clear_loop() {
   claim identical(@show, old @show)
+  claim if old @is_demo { identical(@looper, old @looper) }
 
   if not @is_demo { @looper.clear() }
 }
@@ -201,6 +226,14 @@ fn advance() {
   // The song presses no drum by itself, except for the demo or the loop.
   claim if not old @is_demo and old @looper.notes.is_empty() { press never called }
 
+  // Outside the demo, each step presses the loop's drums for that step and no others.
+  claim if not old @is_demo and old @show.phase is :song(last) and Step.of(last + 1) is some(step) {
+    press_all((old @looper).drums_at(Beat { song: old @songs_started, step })) called
+  }
+
+  claim press_all.calls.size <= 1
+  claim never uses press except [press_all]
+
   arms_grown = @show.growths.size
   @show.advance()
   if @show.growths.size > arms_grown { @grown_at = @now }
@@ -211,7 +244,24 @@ fn advance() {
     @looper.drums_at(Beat { song: @songs_started, step })
   }
 
-  for drum in drums { press(drum) }
+  press_all(drums)
+}
+
+fn press_all(drums: [Drum]) {
+  // Each makes one sound, in order.
+  claim Speaker.play.calls.map(call => drum_of(call.args.sound)) == drums
+
+  for done, drum in drums {
+    invariant Speaker.play.calls.map(call => drum_of(call.args.sound)) == drums[..done]
+
+    press(drum)
+  }
+}
+
+spec fn drum_of(sound: Sound) -> Drum {
+  match sound {
+    :hit(drum) | :click(drum) => drum
+  }
 }
 
 fn finish() {

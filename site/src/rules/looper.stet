@@ -48,15 +48,13 @@ pub type Looper {
   pub readonly layer: Int = 0,
 }
   claim every note in @notes { note.slot() is not none and note.layer <= @layer }
-  claim every slot: Slot { @notes.count(note => note.slot() == slot) <= 8 }
+  claim every note in @notes { @notes.count(other => other.slot() == note.slot()) <= 8 }
   claim every later in 0..@notes.size {
     every earlier in 0..later { @notes[earlier].layer <= @notes[later].layer }
   }
   // No step has a drum twice.
-  claim every slot: Slot {
-    every drum: Drum {
-      @notes.count(note => note.slot() == slot and note.drum == drum) <= 1
-    }
+  claim every note in @notes {
+    @notes.count(other => other.slot() == note.slot() and other.drum == note.drum) == 1
   }
   // There's just one way for a note to get in.
   claim every method except [write] {
@@ -127,4 +125,22 @@ pub fn Looper.drums_at(self, beat: Beat) -> List<Drum> {
 
   // A press that was a little early has sounded already.
   @notes.filter(note => note.slot() == slot and note.written_on != beat).map(note => note.drum)
+}
+
+// From the player's side: a note is pressed once on each later beat that falls on its step.
+pub proof fn a_note_comes_round_once(looper: Looper, note: Note, beat: Beat) {
+  require looper.notes.has(note) and slot_at(beat.step) == note.slot() and beat != note.written_on
+  claim looper.drums_at(beat).count(drum => drum == note.drum) == 1
+}
+
+// Nor is the press that wrote it heard again for a whole time round, however early it was.
+pub proof fn a_press_is_never_echoed(looper: Looper, note: Note, beat: Beat) {
+  require looper.notes.has(note) and slot_at(beat.step) == note.slot()
+  require beat.song == note.written_on.song and -32 < beat.step - note.written_on.step < 32
+  claim not looper.drums_at(beat).has(note.drum)
+}
+
+pub proof fn the_loop_rests_outside_verse_and_chorus(looper: Looper, beat: Beat) {
+  require song.position(beat.step).section() is not (:verse | :chorus)
+  claim looper.drums_at(beat).is_empty()
 }
