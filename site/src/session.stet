@@ -251,11 +251,7 @@ fn press_all(drums: [Drum]) {
   // Each makes one sound, in order.
   claim Speaker.play.calls.map(call => drum_of(call.args.sound)) == drums
 
-  for done, drum in drums {
-    invariant Speaker.play.calls.map(call => drum_of(call.args.sound)) == drums[..done]
-
-    press(drum)
-  }
+  for drum in drums { press(drum) }
 }
 
 spec fn drum_of(sound: Sound) -> Drum {
