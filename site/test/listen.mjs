@@ -215,3 +215,25 @@ test("a step that's a little late doesn't move the beat", async () => {
 test("after a long stall, the song goes on from where it was", async () => {
   assertBeats(await countIn(1205), [1700, 2200, 2700])
 })
+
+// Each has when a stall ends, whether the late step is played before the key is heard, and when the
+// note should come round. The stall begins at 2990 ms, and the last one sets the song back.
+for (const [until, isStepFirst, due] of [
+  [3060, true, 7000], [3070, true, 7125], [3070, false, 7125], [3500, false, 7500],
+]) {
+  test(`a press at ${until} ms, ${isStepFirst ? "after" : "before"} a late step, is back at ${due}`, () =>
+    record(9, async ({ page, stall, wait }) => {
+      const sounds = () => page.evaluate("tape.mark().sounds")
+      await page.evaluate(`document.querySelector("footer [role=switch]").click()`)
+      for (const key of "z ") await page.press(key)
+      await wait(2990)
+      await stall(until - 2990)
+      if (isStepFirst) await wait(0)
+      await page.press("f")
+      const earlier = await sounds()
+      await wait(due - 1 - until)
+      assert.equal(await sounds(), earlier)
+      await wait(1)
+      assert.equal(await sounds(), earlier + 1)
+    }))
+}

@@ -72,3 +72,19 @@ test("each gesture makes just its own presses, whichever came before it", () =>
       before = name
     }
   }))
+
+test("a click on the loop's panel presses no drum, and leaves Space to start and pause the song", () =>
+  withKit(async (page, pressed) => {
+    await page.resize(740, 360, 1)
+
+    // The loop is empty, so both of its buttons are unavailable.
+    const parts = [".loop label", ".loop button", ".loop button + button", ".steps"]
+    for (const [index, part] of parts.entries()) {
+      await page.click(await page.middleOf(part))
+      await page.press(" ")
+      const label = await page.evaluate(`document.querySelector("#play").innerText`)
+      assert.equal(label, index % 2 === 0 ? "Pause" : "Resume", `after a click on ${part}`)
+    }
+
+    assert.equal(await pressed(), "")
+  }))
