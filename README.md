@@ -9,6 +9,7 @@ It's written in Stet, whose pages are experimental. It has only been tried in Ch
 - **Q to P** play what hangs overhead, and **A to ;** what stands on the floor. A mouse, fingers or an assistive tool work too. For a beat, try D, F and J. Keys go by position, and are labeled as on a QWERTY keyboard.
 - **Any visible part of a drum** plays it, and so do its key and its name. So does a margin around it, where no other drum is drawn.
 - **Space** starts and pauses the song, which has seven choruses and lasts 2:20. The **Band** switch silences the backing, and leaving the tab pauses it.
+- **Z** records a loop that you can play over, and **Backspace** undoes its latest layer. Pile on until the drummer needs every arm.
 - **Miss on purpose.** Dim drums are out of reach so far. Buds swell on the sockets that would have helped, so your misses decide the drummer's shape.
 - **Watch a demo** plays for you, by the same rules. **Take over** keeps the arms that it's grown.
 - **Only starting afresh takes arms away.** A reload, Start over, Play again and Watch a demo drop them without asking. An arm that grows back is a new hand.
@@ -20,6 +21,7 @@ To run it, with Node 22.15 or later:
     stet run --watch    # serves it on port 8080
     stet test --scripts # needs Chromium, and listens to the built page too
     stet prove
+    stet build && SITE=site/tmp/site site/slow/full_loop.mjs # times a whole song with a full loop
 
 ## The loop
 
@@ -32,6 +34,7 @@ The loop is two bars of sixteenths: 32 steps, 4 seconds. It starts with each ver
 - **In a demo,** even a paused one, the loop is silent and its controls are unavailable. They come back with Take over, Start over or the end of the song.
 - **The picture** has a bar for each step, as tall as the step is full, and lights the one that's playing. While Record is on, its panel and the stage's edge are red.
 - Resuming goes back to the start of the sixteenth that was paused in, as it does for the band, but doesn't play its notes again. After a stall of a sixteenth or more, the song goes on from where it was, so a press that was held up goes on the step that was held up.
+- On a device that's too slow for both, the picture drops frames so that the loop keeps time.
 
 ## How the drummer decides
 
@@ -49,9 +52,18 @@ The loop is two bars of sixteenths: 32 steps, 4 seconds. It starts with each ver
 
 Each proof holds for any presses at any times. Those about the page rely on Stet's experimental model of pages, and none rules out a panic.
 
+### The loop holds only what you recorded, and plays each note once each time round
+
+- **Proved:** only a key, a pointer or an assistive tool's click can write a note, and never the loop or the demo. Such a press is written after it has sounded, as the same drum, exactly when Record is on, the song is playing, and its sixteenth is in a verse or chorus, has room and hasn't got that drum. That's the nearest sixteenth, given when the current step was due. Undo removes just the latest layer that has notes, and Clear removes all. Neither changes Record, the hands or the counts, and in a demo they do nothing, and nor does Record. Starting the song keeps the notes. Each time the song moves on a step outside a demo, it presses that step's notes once each, in the order they were written, and nothing else. A note isn't pressed within a time round of the sixteenth that it was written on, in that song.
+- **Only tested:** when a step is due, that a pause replays no step, that Record goes off as the song ends, that each control and key calls the right function, and that none puts in a fresh or an old loop. The page is compared with a plain loop over random sessions of presses, layers, pauses and restarts.
+- **Measured:** over a whole song with all 256 notes, on a desktop processor, a note was 1 ms late at the median and 20 ms at worst, and a key took 1 ms to start its sound, or 9 at worst. With the processor slowed four times, ten seconds of it gave 5 and 54 ms for a note, and about 15 and 37 for a key.
+- **Limit:** a note is judged when the page plays it, like any press. So a step that's late leaves the hands less time for the next, and on a slow device that can make a click.
+
 ### Each press makes exactly one immediate sound
 
-- **Proved:** a press asks the speaker for exactly one sound, and nothing else asks it for a drum. The song's steps make no presses, except in the demo. The sound is the drum if a free hand can reach, and otherwise the click. Whenever the speaker picks a voice for that sound, it picks the matching one. When the mouse's main button or a finger is found to land on a drum, it makes one press, unless it's a finger and the speaker says that the sound is asleep. Then it makes none.
+The loop's notes are presses, so this rule and the next three cover them too.
+
+- **Proved:** a press asks the speaker for exactly one sound, and nothing else asks it for a drum. The song's steps make no presses, except the loop's and the demo's. The sound is the drum if a free hand can reach, and otherwise the click. Whenever the speaker picks a voice for that sound, it picks the matching one. When the mouse's main button or a finger is found to land on a drum, it makes one press, unless it's a finger and the speaker says that the sound is asleep. Then it makes none.
 - **Only tested:** which drum a pointer lands on, whether the sound is asleep, that a key or an assistive tool makes one press, that a pointer's own click makes no second one, that no other control makes any, and everything after the voice is picked. A recording of Web Audio's output shows that each of the twenty drums and the click is heard once, begins within 1 ms and speaks within 5. Other tests show that the samples are ready in advance, and that a first key, click or tap wakes the browser's audio.
 - **Not kept** if the browser is slow to wake the audio for a key, a mouse or an assistive tool. Only the last 80 ms of those presses are heard when it wakes, so that one hand's drums don't all sound at once, and that's only tested.
 - **Limits:** a press in the page's first moments may wait for its samples to be made. And if a pointer lifts from the stage with no click of its own, an assistive tool's click in the next half second may be taken for that one.
@@ -74,24 +86,24 @@ Each proof holds for any presses at any times. Those about the page rely on Stet
 
 ### Only starting afresh takes an arm away
 
-- **Proved:** the song is started only by the functions for Start over, Watch a demo and the main button, and the main button's never starts it during the song. The functions for Band and Take over leave the show exactly as it was.
+- **Proved:** the song is started only by the functions for Start over, Watch a demo and the main button, and the main button's never starts it during the song. The functions for Band, Take over, Record, Undo and Clear leave the show exactly as it was.
 - **Only tested:** that each control calls the right function, and that none puts in a fresh or an old show by itself. The tests use Band, Pause, Resume and leaving the tab with each number of arms, and Take over with three and with eight.
 
 ### The rest
 
-The song's timing, the band, the demo and everything that's shown are only tested. That includes the sticks landing on their drums, the counts as they're printed, the words that ask for a tap, the captions and the fit on a phone. The list of drums that are out of reach is tested for all 210 sets of eight arms.
+The song's timing, the band, the demo and everything that's shown are only tested. That includes the sticks landing on their drums, the counts as they're printed, the words that ask for a tap, the captions, the loop's picture and the fit on a phone. In 18 windows, the loop's panel covers no drum and leaves the kit at least nine tenths of its earlier size. The list of drums that are out of reach is tested for all 210 sets of eight arms.
 
 ## The code
 
-It's all in site/src, apart from the scripts in site/test, which listen to the built page and send it a real browser's events. Plain `stet test` leaves those out, and only they would notice a late sound.
+It's all in site/src, apart from the scripts in site/test, which listen to the built page and send it a real browser's events. Plain `stet test` leaves those out, and only they would notice a late sound. site/slow has the one that takes a whole song on the real clock.
 
 | | |
 |-|-|
-| rules/ | The kit, the arms, the study of the misses and the song, with their claims. Start at drummer.stet and round.stet. visit.stet has the claim that spans new arms and restarts, and model.tests has the plain drummer. |
+| rules/ | The kit, the arms, the study of the misses, the song and the loop, with their claims. Start at drummer.stet and round.stet. visit.stet has the claim that spans new arms and restarts, and model.tests has the plain drummer. |
 | audio/ | The synthesizer, each drum's recipe, the band's tune and the speaker. |
 | picture/ | The drawings, in SVG, and where an arm's joints are. |
 | session.stet | The page's state, its clock, and what a press does. |
 | pointers.stet | Which landings and clicks are presses, and when the page asks for a tap. |
-| app.stet, stage.stet, controls.stet | The views that put those together. |
+| app.stet, stage.stet, controls.stet, loop_panel.stet | The views that put those together. loop_model.tests has the plain loop. |
 
-It uses Stet's look and icons. It leaves out widgets/shortcuts, since a drum goes by where its key is and not by its letter, and widgets/toasts and widgets/dialog, which would cover drums that are being played. It has no tables, menus or tooltips.
+It uses Stet's look and icons. It leaves out widgets/shortcuts, since a drum goes by where its key is and not by its letter, and widgets/toasts and widgets/dialog, which would cover drums that are being played. It leaves out extra/undo too, since a layer's number on each note is all that Undo needs, and there's no redo. It has no tables, menus or tooltips.
