@@ -46,7 +46,7 @@ async function pointsToTry(png) {
   return found.map(points => [...points.values()])
 }
 
-for (const [width, height] of [[1280, 800], [740, 360], [520, 560]]) {
+for (const [width, height] of [[1280, 800], [740, 360], [667, 375], [520, 560]]) {
   test(`every visible part of a drum plays that drum, at ${width} by ${height}`, () =>
     withKit(async (page, pressed) => {
       // This keeps a drum still after it's been hit.

@@ -1,6 +1,7 @@
 .brass { fill: #ffc93c; }
 .bronze { fill: #d98a26; }
 .chrome { fill: #c4cde6; }
+.lugs { stroke: #c4cde6; stroke-width: 5; }
 .wood { fill: #d9894a; }
 .skin { fill: var(--cream); }
 .hollow { fill: var(--ink); }

@@ -1,5 +1,7 @@
 // What each piece of the kit looks like. Each is drawn with the spot that's struck at the origin.
+import math { tau }
 import ../rules/kit { Drum }
+import ./vector { Vector }
 
 pub view Instrument(drum: Drum) {
   match drum {
@@ -106,20 +108,22 @@ view Tambourine() {
   }
 }
 
+// These are one shape, since a browser would move a touch on a neighbor to a small one nearby.
+fn kick_lugs() -> Text {
+  var path = ""
+  for angle in 22..360 by 45 {
+    heading = Vector.along(tau * F64(angle) / 360.0)
+    path.add("M {(heading * 55.0).svg()} L {(heading * 62.0).svg()} ")
+  }
+
+  path
+}
+
 view Kick() {
   <path class="wire" d="M -40 44 l -16 26 M 40 44 l 16 26"/>
   <circle fill="#e8403f" r="62"/>
-  for angle in 0..360 by 45 {
-    <rect
-      class="chrome"
-      x="-4"
-      y="-66"
-      width="8"
-      height="15"
-      rx="3"
-      transform="rotate({angle + 22})"
-    />
-  }
+  <path d={kick_lugs()} stroke-width="11"/>
+  <path class="lugs" d={kick_lugs()}/>
   <circle class="skin" r="51"/>
   <path class="brass" d="M 8 -38 l -26 32 h 15 l -5 24 l 26 -33 h -15 Z"/>
 }
