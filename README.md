@@ -56,7 +56,7 @@ Each proof holds for any presses at any times. Those about the page rely on Stet
 
 - **Proved:** only a key, a pointer or an assistive tool's click can write a note, and never the loop or the demo. Such a press is written after it has sounded, as the same drum, exactly when Record is on, the song is playing, and its sixteenth is in a verse or chorus, has room and hasn't got that drum. That's the nearest sixteenth, given when the current step was due. Undo removes just the latest layer that has notes, and Clear removes all. Neither changes Record, the hands or the counts, and in a demo they do nothing, and nor does Record. Starting the song keeps the notes. Each time the song moves on a step outside a demo, it presses that step's notes once each, in the order they were written, and nothing else. A note isn't pressed within a time round of the sixteenth that it was written on, in that song.
 - **Only tested:** when a step is due, that a pause replays no step, that Record goes off as the song ends, that each control and key calls the right function, and that none puts in a fresh or an old loop. The page is compared with a plain loop over random sessions of presses, layers, pauses and restarts.
-- **Measured:** over a whole song with all 256 notes, on a desktop processor, a note was 1 ms late at the median and 20 ms at worst, and a key took 1 ms to start its sound, or 9 at worst. With the processor slowed four times, ten seconds of it gave 5 and 54 ms for a note, and about 15 and 37 for a key.
+- **Measured:** over two whole songs with all 256 notes, on a desktop processor, a note was 1 ms late at the median and 23 ms at worst, and a key took about 2 ms to start its sound, or 19 at worst. With the processor slowed four times, ten seconds of it gave 5 and 54 ms for a note, and about 15 and 37 for a key.
 - **Limit:** a note is judged when the page plays it, like any press. So a step that's late leaves the hands less time for the next, and on a slow device that can make a click.
 
 ### Each press makes exactly one immediate sound
