@@ -9,7 +9,7 @@ It's written in Stet, whose pages are experimental. It has only been tried in Ch
 - **Q to P** play what hangs overhead, and **A to ;** what stands on the floor. A mouse, fingers or an assistive tool work too. For a beat, try D, F and J. Keys go by position, and are labeled as on a QWERTY keyboard.
 - **Any visible part of a drum** plays it, and so do its key and its name. So does a margin around it, where no other drum is drawn.
 - **Space** starts and pauses the song, which has seven choruses and lasts 2:20. The **Band** switch silences the backing, and leaving the tab pauses it.
-- **Z** records a loop that you can play over, and **Backspace** undoes its latest layer. Pile on until the drummer needs every arm.
+- **Z** records a loop that you can play over, and **Backspace** undoes its latest layer. The **Left** and **Right** arrows slide it earlier and later. Pile on until the drummer needs every arm.
 - **Miss on purpose.** Dim drums are out of reach so far. Buds swell on the sockets that would have helped, so your misses decide the drummer's shape.
 - **Watch a demo** plays for you, by the same rules. **Take over** keeps the arms that it's grown.
 - **Only starting afresh takes arms away.** A reload, Start over, Play again and Watch a demo drop them without asking. An arm that grows back is a new hand.
@@ -30,6 +30,10 @@ The loop is two bars of sixteenths: 32 steps, 4 seconds. It starts with each ver
 - **Record (Z)** is off at first. While it's on and the song is playing, each of your presses is also written as a note on the nearest sixteenth, whether it hit or clicked. Nothing is written if that sixteenth is outside a verse or chorus, already has that drum, or already has eight notes.
 - **Each note is played as a press,** beginning the next time round, so an early press is never echoed. It needs a free hand, may click, counts, and is studied for the next arm. A step's notes go in the order they were written.
 - **Undo (Backspace)** removes the latest layer that has any notes. A layer is all that's written between switching Record on and off, even across a pause or Start over. **Clear** empties the loop for good. Neither changes Record, or takes back anything that's been played.
+- **Earlier (Left)** and **Later (Right)** move every note, in every layer, by one step, and wrap round at the ends. They act at once, whether the song is playing, paused or stopped, and make no sound. A move leaves Record and its layer as they are, and Undo doesn't take it back. Both are unavailable whenever Undo is.
+- **A move never doubles a note or drops one.** Each note is still played exactly once each time round, beginning the time round after it was written. So in two cases the picture shows a note's new step at once, but you hear it there only from the next time round:
+  - A note that has already sounded this time round isn't played again, even if it's moved to a step that's still to come. So after Earlier takes a note from the first step to the last, that step is silent once.
+  - A note that's still to come, and is moved to a step that has gone by, is played once more where it was last due. So after Later takes a note from the last step to the first, it's heard on both, once. Several such moves can bring more than eight notes, or one drum twice, onto that step.
 - **The loop is kept** until a reload. Record goes off by itself only when the song ends or a demo starts.
 - **In a demo,** even a paused one, the loop is silent and its controls are unavailable. They come back with Take over, Start over or the end of the song.
 - **The picture** has a bar for each step, as tall as the step is full, and lights the one that's playing. While Record is on, its panel and the stage's edge are red.
