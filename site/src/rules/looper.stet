@@ -36,9 +36,54 @@ pub fn nearest_step(current: Step, since_ms: Int) -> Step? {
 // A sixteenth that never comes again, since each start of the song has a number of its own.
 pub data Beat { song: Int, step: Step }
 
-pub data Note { drum: Drum, written_on: Beat, layer: Int }
+// One time round the loop.
+pub data Lap { song: Int, first_step: Int }
 
-pub fn Note.slot(self) -> Slot? { slot_at(@written_on.step) }
+// The time round that a beat is in, and how far round it is.
+pub fn Beat.place(self) -> (Lap, Slot)? {
+  slot = try slot_at(@step)
+  (Lap { song: @song, first_step: @step - slot }, slot)
+}
+
+pub type Direction = earlier | later
+
+fn next_to(slot: Slot, direction: Direction) -> Slot {
+  match direction {
+    :earlier => Slot((slot + slots - 1) % slots)
+    :later => Slot((slot + 1) % slots)
+  }
+}
+
+// A slot that a note keeps for one time round, though it's been moved.
+pub data Hold { lap: Lap, slot: Slot }
+
+pub data Note { drum: Drum, slot: Slot, layer: Int, written_on: Beat, hold: Hold? = none }
+
+fn Note.slot_in(self, lap: Lap) -> Slot {
+  if @hold is some(hold) and hold.lap == lap { hold.slot } else { @slot }
+}
+
+pub fn Note.is_due(self, beat: Beat) -> Bool {
+  (lap, slot) = beat.place() else return false
+
+  // In the time round that it was written in, the player's own press has sounded for it.
+  has_joined = @written_on.song != lap.song or @written_on.step < lap.first_step
+  has_joined and @slot_in(lap) == slot
+}
+
+fn Note.moved(self, direction: Direction, now: Beat?, playing_since: Int) -> Note {
+  moved = Note { ..self, slot: next_to(@slot, direction), hold: none }
+  (lap, playing) = now?.place() else return moved
+  due = @slot_in(lap)
+  has_sounded = playing_since <= lap.first_step + due and due <= playing
+
+  // On its new slot it would be heard twice this time round, or not at all.
+  if has_sounded or moved.slot <= playing {
+    Note { ..moved, hold: Hold { lap, slot: due } }
+  } else {
+    moved
+  }
+}
 
 pub type Looper {
   // These are in the order they were written.
@@ -47,17 +92,17 @@ pub type Looper {
   // This counts the times that Record has been switched on.
   pub readonly layer: Int = 0,
 }
-  claim every note in @notes { note.slot() is not none and note.layer <= @layer }
-  claim every note in @notes { @notes.count(other => other.slot() == note.slot()) <= 8 }
+  claim every note in @notes { note.layer <= @layer }
+  claim every note in @notes { @notes.count(other => other.slot == note.slot) <= 8 }
   claim every later in 0..@notes.size {
     every earlier in 0..later { @notes[earlier].layer <= @notes[later].layer }
   }
   // No step has a drum twice.
   claim every note in @notes {
-    @notes.count(other => other.slot() == note.slot() and other.drum == note.drum) == 1
+    @notes.count(other => other.slot == note.slot and other.drum == note.drum) == 1
   }
-  // There's just one way for a note to get in.
-  claim every method except [write] {
+  // There's just one way for a note to get in, and one for it to change.
+  claim every method except [write, move] {
     every note in @notes { (old @notes).has(note) }
   }
 
@@ -80,10 +125,10 @@ pub fn Looper.set_recording(edit self, is_on: Bool) {
 pub fn Looper.write(edit self, drum: Drum, beat: Beat) {
   spec is_wanted = old @is_recording
     and slot_at(beat.step) is some(slot)
-    and (old @notes).count(note => note.slot() == slot) < 8
-    and not (old @notes).any(note => note.slot() == slot and note.drum == drum)
-  claim if is_wanted {
-    @notes == old @notes + [Note { drum, written_on: beat, layer: @layer }]
+    and (old @notes).count(note => note.slot == slot) < 8
+    and not (old @notes).any(note => note.slot == slot and note.drum == drum)
+  claim if is_wanted and slot_at(beat.step) is some(slot) {
+    @notes == old @notes + [Note { drum, slot, layer: @layer, written_on: beat }]
   } else {
     @notes == old @notes
   }
@@ -93,8 +138,8 @@ pub fn Looper.write(edit self, drum: Drum, beat: Beat) {
   if not @is_recording { return }
   slot = slot_at(beat.step) else return
   if @fullness(slot) >= most_notes { return }
-  if @notes.any(note => note.slot() == slot and note.drum == drum) { return }
-  @notes.push(Note { drum, written_on: beat, layer: @layer })
+  if @notes.any(note => note.slot == slot and note.drum == drum) { return }
+  @notes.push(Note { drum, slot, layer: @layer, written_on: beat })
 }
 
 // Removes the latest layer that has any notes.
@@ -112,30 +157,51 @@ pub fn Looper.clear(edit self) {
   @notes.clear()
 }
 
-pub fn Looper.fullness(self, slot: Slot) -> Int { @notes.count(note => note.slot() == slot) }
+// `now` is the song's latest beat, if it's begun and not ended. The loop was silent before the step
+// `playing_since`, so a note that was due then hasn't sounded.
+pub fn Looper.move(edit self, direction: Direction, now: Beat?, playing_since: Int = 0) {
+  // Every note goes one step round, and keeps its drum, its layer and its place in the order.
+  claim @notes.size == (old @notes).size
+  claim every index, was in old @notes {
+    @notes.get(index) is some(note)
+      and note.slot == (was.slot + (if direction == :later { 1 } else { 31 })) % 32
+      and note.drum == was.drum
+      and note.layer == was.layer
+      and note.written_on == was.written_on
+  }
+
+  claim @is_recording == old @is_recording and @layer == old @layer
+
+  @notes = @notes.map(note => note.moved(direction, now, playing_since))
+}
+
+pub fn Looper.fullness(self, slot: Slot) -> Int { @notes.count(note => note.slot == slot) }
 
 // What the loop presses on this beat, in order.
 pub fn Looper.drums_at(self, beat: Beat) -> List<Drum> {
-  claim result
-    == @notes
-      .filter(note => note.slot() == slot_at(beat.step) and note.written_on != beat)
-      .map(note => note.drum)
+  claim result == @notes.filter(note => note.is_due(beat)).map(note => note.drum)
 
-  slot = slot_at(beat.step)
+  @notes.filter(note => note.is_due(beat)).map(note => note.drum)
+}
 
-  // A press that was a little early has sounded already.
-  @notes.filter(note => note.slot() == slot and note.written_on != beat).map(note => note.drum)
+// While no move is holding a note back, this is the loop as the picture shows it.
+spec fn is_settled(looper: Looper, beat: Beat) -> Bool {
+  every note in looper.notes {
+    if note.hold is some(hold) and beat.place() is some((lap, _)) { hold.lap != lap }
+  }
 }
 
 // From the player's side: a note is pressed once on each later beat that falls on its step.
 pub proof fn a_note_comes_round_once(looper: Looper, note: Note, beat: Beat) {
-  require looper.notes.has(note) and slot_at(beat.step) == note.slot() and beat != note.written_on
+  require looper.notes.has(note) and slot_at(beat.step) == note.slot and is_settled(looper, beat)
+  require beat.song != note.written_on.song or beat.step - note.slot > note.written_on.step
   claim looper.drums_at(beat).count(drum => drum == note.drum) == 1
 }
 
 // Nor is the press that wrote it heard again for a whole time round, however early it was.
 pub proof fn a_press_is_never_echoed(looper: Looper, note: Note, beat: Beat) {
-  require looper.notes.has(note) and slot_at(beat.step) == note.slot()
+  require looper.notes.has(note) and slot_at(beat.step) == note.slot and is_settled(looper, beat)
+  require slot_at(note.written_on.step) == note.slot
   require beat.song == note.written_on.song and -32 < beat.step - note.written_on.step < 32
   claim not looper.drums_at(beat).has(note.drum)
 }

@@ -76,3 +76,74 @@ test "what's written after an Undo is a layer of its own, and empty layers are p
     expect looper.notes.size == left and looper.is_recording
   }
 }
+
+fn Looper.slots(self) -> List<Slot> { @notes.map(note => note.slot) }
+
+test "a move takes every layer one step round, and Undo still finds the latest" {
+  var looper = recording()
+  looper.write(:kick, on(16))
+  looper.write(:snare, on(47))
+  for is_on in [false, true] { looper.set_recording(is_on) }
+  looper.write(:gong, on(16))
+  written = looper
+  looper.move(:earlier, none)
+  expect looper.slots() == [31, 30, 31] and looper.drums_at(on(79)) == [:kick, :gong]
+  looper.move(:later, none)
+  expect looper == written
+  looper.move(:later, none)
+  expect looper.slots() == [1, 0, 1]
+  looper.undo()
+  expect looper.slots() == [1, 0]
+}
+
+// Goes through the first verse and chorus, making each move just after its step.
+fn steps_played(take looper: Looper, moves: [(Int, Direction)]) -> List<Int> {
+  var played = List<Int>()
+  for step in 0..160 {
+    for _ in looper.drums_at(on(Step(step))) { played.push(step) }
+    for (after, direction) in moves {
+      if after == step { looper.move(direction, on(Step(step))) }
+    }
+  }
+
+  played
+}
+
+fn with_note_on(beat: Beat) -> Looper {
+  var looper = recording()
+  looper.write(:snare, beat)
+  looper
+}
+
+// The times round begin on steps 16, 48, 80 and 112.
+test "a move is heard at once, unless that would double a note or drop it" {
+  cases: List<(Step, Int, Direction, List<Int>)> = [
+    (24, 54, :earlier, [55, 87, 119]),
+    (24, 55, :later, [57, 89, 121]),
+    (24, 55, :earlier, [56, 87, 119]),
+    (24, 56, :later, [56, 89, 121]),
+    (16, 60, :earlier, [48, 111, 143]),
+    (47, 60, :later, [79, 80, 112]),
+    (24, 24, :later, [57, 89, 121]),
+    (48, 46, :earlier, [111, 143]),
+  ]
+  for (written, after, direction, played) in cases {
+    expect steps_played(with_note_on(on(written)), [(after, direction)]) == played
+  }
+}
+
+test "whatever the moves, a note is played once each time round" (
+  slot: Slot,
+  bursts: List<(u8, Direction, Slot)>,
+) {
+  moves = bursts.flat_map(((after, direction, size)) => List.filled(size, (after % 160, direction)))
+  played = steps_played(with_note_on(on(Step(16 + slot))), moves.map(move => (Int(move.0), move.1)))
+  expect played.map(step => (step - 16) / 32) == [1, 2, 3]
+}
+
+test "a note that went by in silence is played if it's moved ahead" {
+  (playing_since, drums) = each((56, 0), (57, 1))
+  var looper = with_note_on(on(24))
+  looper.move(:later, on(56), playing_since)
+  expect looper.drums_at(on(57)).size == drums
+}
