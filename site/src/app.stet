@@ -61,6 +61,10 @@ fn handle_key(event: KeyEvent) {
     use_loop_key(event, () => session.set_recording(not session.looper.is_recording))
   } else if event.code == "Backspace" {
     use_loop_key(event, () => session.undo_layer())
+  } else if event.code == "ArrowLeft" {
+    use_loop_key(event, () => session.move_loop(:earlier))
+  } else if event.code == "ArrowRight" {
+    use_loop_key(event, () => session.move_loop(:later))
   } else if event.code == "Space" and event.target_is_self {
     // A control that has the focus gets Space for itself.
     event.prevent_default()

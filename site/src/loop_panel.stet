@@ -52,7 +52,7 @@ view Steps() {
 view EraseButton(label: Str, shortcut: Str? = none, on.press) {
   <button
     aria-keyshortcuts={shortcut}
-    disabled={not session.can_erase}
+    disabled={not session.can_change_loop}
     on.click={
       on.press()
       give_space_back()

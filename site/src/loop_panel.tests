@@ -1,7 +1,9 @@
-// The tests whose titles begin with a number are the cases that the loop was asked for with.
+// The tests whose titles begin with a number are the cases that the loop was asked for with, and
+// those that begin with "move" and a number are the cases for Earlier and Later.
 import test_tabs { BrowserTab, css, open_tab, wait }
 import ./audio/speaker { Sound, Speaker }
 import ./helpers { SilentSpeaker, heard }
+import ./rules/kit { Drum }
 
 with test_tabs, Speaker = SilentSpeaker {}
 
@@ -329,4 +331,150 @@ test "the stage and the panel are marked just while Record is on" {
     expect tab.count(css(".scene.recording, .loop.recording")) == marks
     tab.press("z")
   }
+}
+
+// These count from one, as a person would.
+fn Player.filled_steps(self) -> List<Int> {
+  List
+    .filled_by(32, slot => slot + 1)
+    .filter(step => @tab.count(css(".step:nth-child({step}) div")) == 1)
+}
+
+fn hits(drum: Drum, times: [Int]) -> List<(Int, Sound)> {
+  times.map(time => (time, Sound.hit(drum)))
+}
+
+test "move 1: Left takes a late note one step earlier, without a sound" {
+  var player = start_recording()
+  player.press_at(3150, "f")
+  player.press_at(4000, "z")
+  expect player.filled_steps() == [10]
+  expect player.press_at(5000, "left").is_empty()
+  expect player.filled_steps() == [9] and player.size() == "Loop: 1 note"
+  expect player.listen_to(24_000) == hits(:snare, [7000, 11_000, 15_000, 23_000])
+}
+
+test "move 3: the loop wraps round at both ends" {
+  set_time_limit(120s)
+  var player = start_recording()
+  expect player.press_at(2000, "d") == [:hit(:kick)]
+  player.press_at(4000, "z")
+  expect player.listen_to(19_000) == hits(:kick, [6000, 10_000, 14_000])
+  player.press_at(19_000, "left")
+  expect player.listen_to(39_000) == hits(:kick, [25_875, 29_875, 33_875, 37_875])
+  player.press_at(39_000, "right")
+  expect player.listen_to(43_000) == hits(:kick, [42_000]) and heard().size == 9
+}
+
+test "move 4: a moved chord keeps its order, and its misses are studied" {
+  var player = start_recording()
+  player.press_at(3000, "j f d")
+  player.press_at(4000, "z")
+  player.press_at(5000, "right")
+  chord: List<Sound> = [:hit(:hi_hat), :hit(:snare), :click(:kick)]
+  expect player.listen_to(20_000)
+    == [7125, 11_125, 15_125].flat_map(time => chord.map(sound => (time, sound)))
+  expect player.score() == "Hits 8, Misses 4"
+  expect player.tab.texts(css(".caption h2")) == ["One more arm, at the left ribs!"]
+}
+
+test "move 5: a move doesn't end a layer, and Undo doesn't take it back" {
+  var player = start_recording()
+  for (time, key) in [(2500, "d"), (4000, "z"), (4500, "z"), (5000, "f"), (7500, "right")] {
+    player.press_at(time, key)
+  }
+
+  player.press_at(8000, "j")
+  expect player.is_recording() and player.size() == "Loop: 3 notes"
+  expect player.listen_to(13_500) == [
+    (9125, :hit(:snare)), (10_625, :hit(:kick)), (12_000, :hit(:hi_hat)), (13_125, :hit(:snare)),
+  ]
+  player.press_at(13_500, "backspace")
+  expect player.size() == "Loop: 1 note" and player.listen_to(18_000) == hits(:kick, [14_625])
+}
+
+test "move 6: the loop moves while paused or stopped, and a held key moves it once" {
+  set_time_limit(120s)
+  var player = start_recording()
+  player.press_at(3000, "f")
+  player.press_at(4000, "z")
+  player.press_at(5000, "space right right right")
+  player.tab.key_down("right")
+  for _ in 0..10 {
+    wait(100ms)
+    player.tab.key_repeat("right")
+  }
+
+  player.tab.key_up("right")
+  player.start("Start over")
+  expect player.listen_to(4000) == hits(:snare, [3500])
+  player.skip_to(141_000)
+  for moves in 1..=32 {
+    expect player.press_at(141_000, "left").is_empty()
+    expect player.filled_steps() == [(44 - moves) % 32 + 1]
+  }
+
+  player.start("Play again")
+  expect player.listen_to(4000) == hits(:snare, [3500])
+}
+
+test "a note that's moved across the playing step is heard once that time round, paused or not" {
+  set_time_limit(120s)
+  (time, key, times) = each(
+    (3050, "right", [7125, 11_125, 15_125]),
+    (6950, "left", [7000, 10_875, 14_875]),
+    (7050, "right", [11_125, 15_125]),
+  )
+  var player = start_recording()
+  player.press_at(3000, "f")
+  if each(true, false) {
+    player.press_at(time, key)
+  } else {
+    player.press_at(time, "space {key} space")
+    player.time -= time % 125
+  }
+
+  expect player.listen_to(18_000) == hits(:snare, times)
+}
+
+test "a note that's moved round the loop's end is heard once that time round" {
+  (written, key, times) = each((2000, "left", [13_875]), (5875, "right", [9875, 10_000]))
+  var player = start_recording()
+  player.press_at(written, "f")
+  player.press_at(7000, key)
+  expect player.listen_to(13_900) == hits(:snare, times)
+}
+
+test "a note that a move held back is on its new step after Start over" {
+  var player = start_recording()
+  player.press_at(3000, "f")
+  player.press_at(6950, "left")
+  player.start("Start over")
+  expect player.listen_to(8000) == hits(:snare, [2875, 6875])
+}
+
+test "a note that a demo passed over is heard if it's moved ahead, but not twice in the next song" {
+  set_time_limit(120s)
+  var player = start_recording()
+  player.press_at(3000, "f")
+  player.skip_to(141_000)
+  player.start("Watch a demo")
+  player.skip_to(7050)
+  player.tab.click("Take over")
+  player.press_at(7050, "right")
+  expect player.listen_to(8000).map(sound => sound.0) == [7125]
+  player.start("Start over")
+  player.press_at(3150, "right")
+  expect player.listen_to(8000) == hits(:snare, [7250])
+}
+
+test "a move leaves the rest of the page as it was, and a browser's shortcut moves nothing" {
+  var player = start_recording()
+  player.press_at(3000, "j f d")
+  player.skip_to(23_500)
+  screen = player.tab.screen()
+  player.press_at(23_500, "alt+right ctrl+right meta+right left")
+  expect player.tab.screen() == screen and player.filled_steps() == [8]
+  expect player.lit_steps() == [12]
+    and player.listen_to(27_000).map(sound => sound.0) == [26_875; 3]
 }

@@ -6,7 +6,7 @@ import ./picture/timing { settle_ms }
 import ./rules/arm { Arm, Millis, Press }
 import ./rules/drummer { Drummer, Outcome }
 import ./rules/kit { Drum }
-import ./rules/looper { Beat, Looper, nearest_step, slot_at }
+import ./rules/looper { Beat, Direction, Looper, nearest_step, slot_at }
 import ./rules/show { Show }
 import ./rules/song { Step, step_ms }
 
@@ -30,6 +30,9 @@ pub var has_band = true
 pub var is_demo = false
 var songs_started = 0
 
+// The loop joined this song on this step, which is the first unless a demo was taken over.
+var loop_joined_on = 0
+
 // When the song's current step was due.
 var step_due_at = 0
 
@@ -37,7 +40,7 @@ var step_due_at = 0
 var steps_cued = 0
 
 pub live is_playing = @show.phase is :song(_) and not @is_paused
-pub live can_erase = not @is_demo and not @looper.notes.is_empty()
+pub live can_change_loop = not @is_demo and not @looper.notes.is_empty()
 
 pub live playing_slot = match @show.phase {
   :song(step) if not @is_paused and not @is_demo => slot_at(step)
@@ -147,6 +150,7 @@ fn rewind(as_demo: Bool) {
   @is_demo = as_demo
   if as_demo { @looper.set_recording(false) }
   @songs_started += 1
+  @loop_joined_on = 0
   @steps_cued = 0
 }
 
@@ -155,6 +159,7 @@ pub fn take_over() {
   claim identical(@show, old @show)
 
   @is_demo = false
+  if @show.phase is :song(step) { @loop_joined_on = step + 1 }
 }
 
 pub fn play_or_pause() {
@@ -190,6 +195,15 @@ pub fn clear_loop() {
   claim if old @is_demo { identical(@looper, old @looper) }
 
   if not @is_demo { @looper.clear() }
+}
+
+pub fn move_loop(direction: Direction) {
+  claim identical(@show, old @show)
+  claim if old @is_demo { identical(@looper, old @looper) }
+
+  if @is_demo { return }
+  beat = if @show.phase is :song(step) { Beat { song: @songs_started, step } } else { none }
+  @looper.move(direction, beat, @loop_joined_on)
 }
 
 task keep_time {
