@@ -87,3 +87,9 @@ h1 span + span { color: var(--pink); font-size: 1.3em; }
 @media (max-height: 560px) and (min-aspect-ratio: 3 / 2) and (max-aspect-ratio: 7 / 4) {
   h1 { font-size: 2.1vw; }
 }
+
+/* On the shortest phones the panel is wider, which takes the kit nearer to the title too. */
+@media (max-height: 330px) and (min-aspect-ratio: 3 / 2) {
+  main { --panel-width: clamp(10.5rem, 100vw - 23.5rem, 13rem); }
+  h1 { font-size: min(2.1vw, 4vh); }
+}

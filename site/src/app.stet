@@ -47,6 +47,10 @@ claim never uses session.undo_layer except [handle_key, loop_panel.undo]
 claim never uses session.clear_loop except [loop_panel.clear]
 claim never uses Looper.new except [session.first_looper]
 
+// Only Earlier and Later move a note.
+claim never uses Looper.move except [session.move_loop]
+claim never uses session.move_loop except [handle_key, loop_panel.move]
+
 task tend_sound {
   Speaker.prepare()
   await pointers.watch_sound()

@@ -206,7 +206,7 @@ const earlier_kits: List<(Int, Int, F64)> = [
   (320, 568, 320), (360, 700, 360), (390, 664, 390), (390, 790, 390), (390, 844, 390),
   (568, 270, 305), (568, 320, 388), (667, 375, 479), (740, 360, 454), (844, 390, 504),
   (932, 430, 571), (520, 560, 489), (768, 1024, 768), (920, 600, 853), (1110, 700, 979),
-  (1280, 800, 1145), (480, 320, 340), (800, 500, 687),
+  (1280, 800, 1145), (480, 320, 340), (800, 500, 687), (360, 560, 360),
 ]
 
 test "the loop's panel covers no drum, and leaves the kit nine tenths of its size" {
@@ -235,7 +235,7 @@ test "the loop's panel covers no drum, and leaves the kit nine tenths of its siz
 
     expect not tab.bounding_box(css(".loop")).overlaps(tab.bounding_box(css(".score")))
     expect not tab.overflows_horizontally(css("html, .loop, .loop > *, .buttons > *"))
-    expect tab.texts(css(".loop kbd")) == ["Z", "Backspace"]
+    expect tab.texts(css(".loop kbd")) == ["←", "→", "Z", "Backspace"]
   }
 }
 

@@ -1,11 +1,19 @@
 .loop {
   display: grid;
-  grid-template-columns: 8.5rem minmax(0, 1fr) auto auto auto;
+  grid-template: "size earlier steps later record undo clear" / 8.5rem auto minmax(0, 1fr);
   align-items: center;
   gap: 0.25rem 0.6rem;
   padding: 0.25rem 1.5rem;
   background: var(--ink);
 }
+
+p { grid-area: size; }
+.earlier { grid-area: earlier; }
+.steps { grid-area: steps; }
+.later { grid-area: later; }
+label { grid-area: record; }
+.undo { grid-area: undo; }
+.clear { grid-area: clear; }
 
 .recording { background: #7a1029; }
 
@@ -31,6 +39,9 @@ label, button {
   white-space: nowrap;
 }
 
+/* Two quick taps are two moves, and not a zoom. */
+.earlier, .later { touch-action: manipulation; }
+
 label span { display: flex; align-items: center; gap: 0.4rem; }
 label:has(:disabled) span { opacity: 0.5; }
 :is(label:has(:enabled), button:enabled):hover { filter: brightness(1.15); }
@@ -39,16 +50,40 @@ input:checked { background-color: var(--red); }
 kbd { border: 0; background: #fff2; color: inherit; }
 
 @media (max-width: 1100px), (max-height: 560px) {
-  .loop { grid-template-columns: 7.6rem minmax(0, 1fr) auto auto auto; padding-inline: 0.8rem; }
+  .loop { grid-template-columns: 7.6rem auto minmax(0, 1fr); padding-inline: 0.8rem; }
   .loop, label, button { font-size: 0.8rem; }
+}
+
+/* The count goes above the picture, and each key below its button's name. */
+@media (max-width: 900px), (max-height: 560px) and (min-aspect-ratio: 3 / 2) {
+  .loop {
+    grid-template:
+      "earlier size  later record undo clear"
+      "earlier steps later record undo clear"
+      / 3.4rem minmax(0, 1fr) 3.4rem 6.6rem 3.8rem 3rem;
+    gap: 0.2rem 0.3rem;
+  }
+
+  .steps { gap: 1px; height: 1.25rem; }
+  label, button { padding: 0; }
+  label { gap: 0.2rem; }
+  button, label span { flex-direction: column; gap: 0; line-height: 1.2; }
+  kbd { padding: 0; background: none; font-size: 0.6rem; }
+  :is(.earlier, .later) kbd { font-size: 1rem; line-height: 0.8; }
 }
 
 /* The picture and the controls have a row each. */
 @media (max-width: 620px) {
-  .loop { grid-template-columns: 7.6rem 1fr 3.4rem; column-gap: 0.3rem; }
-  .steps { grid-column: span 2; gap: 1px; height: 1.25rem; }
-  label, button { gap: 0.3rem; padding: 0; }
-  label span { gap: 0.2rem; }
+  .loop {
+    grid-template:
+      "size    size  steps  steps steps"
+      "earlier later record undo  clear"
+      / 3.4rem 3.4rem 2fr minmax(3.5rem, 1fr) minmax(2.4rem, 1fr);
+    gap: 0.25rem 0.2rem;
+    padding-inline: 0.5rem;
+  }
+
+  .loop, label, button { font-size: 0.72rem; }
 }
 
 /* This is the window in which app.css leaves room beside the kit. The score is above the panel. */
@@ -57,18 +92,27 @@ kbd { border: 0; background: #fff2; color: inherit; }
     grid-area: 1 / 1;
     place-self: end;
     z-index: 1;
-    grid-template-columns: 4fr 3fr;
+    grid-template: "size size" "steps steps" "earlier later" "record record" "undo clear" / 4fr 3fr;
     gap: 0.2rem;
     width: var(--panel-width);
     padding: 0.3rem;
     border-top-left-radius: var(--radius);
   }
 
-  p, .steps, label { grid-column: span 2; }
   .loop, label, button { font-size: 0.72rem; }
-  .steps { grid-template-columns: repeat(16, 1fr); gap: 2px 1px; height: clamp(1.6rem, 12vh, 4rem); }
-  label, button { min-height: clamp(2.1rem, 12vh, 2.75rem); padding: 0; }
-  label, label span { gap: 0.2rem; }
-  button { flex-direction: column; gap: 0; line-height: 1.2; }
-  button kbd { padding: 0; background: none; font-size: 0.6rem; }
+  .steps { grid-template-columns: repeat(16, 1fr); gap: 2px 1px; height: clamp(1.6rem, 8vh, 4rem); }
+  label, button { min-height: clamp(2.1rem, (100vh - 14.5rem) / 3, 2.75rem); }
+}
+
+/* There's no room for a third row of controls, so app.css makes the panel wider. */
+@media (max-height: 330px) and (min-aspect-ratio: 3 / 2) {
+  .loop {
+    grid-template:
+      "size    size   size   size"
+      "earlier steps  steps  later"
+      "record  record record record"
+      "undo    undo   clear  clear"
+      / 2.9rem 1fr 1fr 2.5rem;
+    padding-block: 0.15rem;
+  }
 }

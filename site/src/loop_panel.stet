@@ -1,5 +1,5 @@
 // What's in the loop, and its controls.
-import ./rules/looper { Slot, most_notes, slots }
+import ./rules/looper { Direction, Slot, most_notes, slots }
 import ./session
 
 pub view LoopPanel() {
@@ -14,7 +14,9 @@ pub view LoopPanel() {
     <p id="loop-size">
       "Loop: " if @notes == 0 { "empty" } else { {@notes.with_noun("note", "notes")} }
     </p>
+    <LoopButton class="earlier" label="Earlier" shortcut={:left} on.press={move(:earlier)}/>
     <Steps/>
+    <LoopButton class="later" label="Later" shortcut={:right} on.press={move(:later)}/>
     <label>
       <input
         type="checkbox"
@@ -29,8 +31,8 @@ pub view LoopPanel() {
       />
       <span>"Record" <kbd aria-hidden="true">"Z"</kbd></span>
     </label>
-    <EraseButton label="Undo" shortcut="Backspace" on.press={undo()}/>
-    <EraseButton label="Clear" on.press={clear()}/>
+    <LoopButton class="undo" label="Undo" shortcut={:backspace} on.press={undo()}/>
+    <LoopButton class="clear" label="Clear" on.press={clear()}/>
   </div>
 }
 
@@ -49,9 +51,16 @@ view Steps() {
   </div>
 }
 
-view EraseButton(label: Str, shortcut: Str? = none, on.press) {
+table Shortcut | spoken: Str  | cap: Str {
+  left         | "ArrowLeft"  | "←"
+  right        | "ArrowRight" | "→"
+  backspace    | "Backspace"  | "Backspace"
+}
+
+view LoopButton(label: Str, shortcut: Shortcut? = none, on.press, ...button) {
   <button
-    aria-keyshortcuts={shortcut}
+    ...
+    aria-keyshortcuts={shortcut?.spoken}
     disabled={not session.can_change_loop}
     on.click={
       on.press()
@@ -59,11 +68,12 @@ view EraseButton(label: Str, shortcut: Str? = none, on.press) {
     }
   >
     {label}
-    if shortcut is some(name) { <kbd aria-hidden="true">{name}</kbd> }
+    if shortcut is some(shown) { <kbd aria-hidden="true">{shown.cap}</kbd> }
   </button>
 }
 
-// These have names so that app.stet can claim that no other control takes a note away.
+// These have names so that app.stet can claim that no other control moves a note or takes one away.
+fn move(direction: Direction) { session.move_loop(direction) }
 fn undo() { session.undo_layer() }
 fn clear() { session.clear_loop() }
 

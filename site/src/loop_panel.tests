@@ -55,9 +55,9 @@ fn Player.size(self) -> Text { @tab.texts(css("#loop-size")).join("") }
 fn Player.score(self) -> Text { @tab.texts(css(".score div")).join(", ") }
 fn Player.is_recording(self) -> Bool { @tab.is_checked("Record") }
 
-fn Player.available(self) -> List<Str> {
-  ["Record", "Undo", "Clear"].filter(control => @tab.is_enabled(control))
-}
+const controls: List<Str> = ["Earlier", "Later", "Record", "Undo", "Clear"]
+
+fn Player.available(self) -> List<Str> { controls.filter(control => @tab.is_enabled(control)) }
 
 test "1: a note comes round in every verse and chorus, and in the next song" {
   set_time_limit(120s)
@@ -179,13 +179,13 @@ test "8: a demo leaves the loop alone, and it joins in after Take over" {
   player.press_at(3000, "f")
   player.skip_to(141_000)
   player.tab.click("Record")
-  expect player.is_recording() and player.available() == ["Record", "Undo", "Clear"]
+  expect player.is_recording() and player.available() == controls
   player.start("Watch a demo")
   expect not player.is_recording() and player.available().is_empty()
   player.press_at(0, "z backspace")
   expect not player.is_recording() and player.listen_to(6560) == usual_demo
   player.tab.click("Take over")
-  expect player.size() == "Loop: 1 note" and player.available() == ["Record", "Undo", "Clear"]
+  expect player.size() == "Loop: 1 note" and player.available() == controls
   expect player.listen_to(8000) == [(7000, :hit(:snare))]
 }
 
@@ -199,7 +199,7 @@ test "the controls are unavailable in a paused demo, and come back when it ends 
   expect player.available().is_empty() and not player.is_recording()
   player.tab.press("space")
   if each(true, false) { wait(138s) } else { player.start("Start over") }
-  expect player.available() == ["Record", "Undo", "Clear"] and player.size() == "Loop: 1 note"
+  expect player.available() == controls and player.size() == "Loop: 1 note"
 }
 
 test "holding Z or Backspace acts once, and a browser's shortcut not at all" {
@@ -354,6 +354,23 @@ test "move 1: Left takes a late note one step earlier, without a sound" {
   expect player.listen_to(24_000) == hits(:snare, [7000, 11_000, 15_000, 23_000])
 }
 
+test "move 2: the buttons move the loop in the time round that's playing" {
+  set_time_limit(120s)
+  var player = start_recording()
+  player.press_at(4000, "f")
+  player.press_at(5000, "z")
+  for time in [6500, 6600] {
+    player.skip_to(time)
+    player.tab.click("Later")
+  }
+
+  expect player.listen_to(13_500) == hits(:snare, [8250, 12_250])
+  player.tab.click("Earlier")
+  expect player.listen_to(17_000) == hits(:snare, [16_125]) and heard().size == 4
+  player.tab.press("space")
+  expect player.tab.is_visible("Resume")
+}
+
 test "move 3: the loop wraps round at both ends" {
   set_time_limit(120s)
   var player = start_recording()
@@ -416,6 +433,43 @@ test "move 6: the loop moves while paused or stopped, and a held key moves it on
 
   player.start("Play again")
   expect player.listen_to(4000) == hits(:snare, [3500])
+}
+
+test "move 7: both are unavailable with an empty loop, and in a demo" {
+  set_time_limit(120s)
+  var player = start_recording()
+  player.press_at(1000, "right")
+  expect player.available() == ["Record"]
+  player.press_at(3000, "f")
+  expect player.available() == controls and player.listen_to(8000) == hits(:snare, [7000])
+  player.skip_to(141_000)
+  player.start("Watch a demo")
+  player.press_at(0, "left")
+  expect player.available().is_empty() and player.filled_steps() == [9]
+  player.skip_to(6560)
+  player.tab.click("Take over")
+  expect player.available() == controls and player.listen_to(8000) == hits(:snare, [7000])
+}
+
+test "Earlier and Later show their keys, and leave Space to the song however they're used" {
+  set_time_limit(120s)
+  var player = start_recording()
+  player.press_at(3000, "f")
+  expect player.tab.texts(css(".earlier, .later")) == ["Earlier ←", "Later →"]
+  expect ["Earlier", "Later"].map(name => player.tab.attribute(name, "aria-keyshortcuts") else "")
+    == ["ArrowLeft", "ArrowRight"]
+  (control, key, step) = each(
+    ("Earlier", "", 8),
+    ("Later", "", 10),
+    ("Earlier", "enter", 8),
+    ("Later", "space", 10),
+    ("Later", "left", 8),
+    ("Start over", "right", 10),
+  )
+  if key == "" { player.tab.click(control) } else { player.tab.press_in(control, key) }
+  player.press_at(4000, "space")
+  expect player.tab.is_visible("Resume") and player.filled_steps() == [step]
+  expect player.is_recording() and heard().size == 1
 }
 
 test "a note that's moved across the playing step is heard once that time round, paused or not" {

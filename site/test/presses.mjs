@@ -77,8 +77,8 @@ test("a click on the loop's panel presses no drum, and leaves Space to start and
   withKit(async (page, pressed) => {
     await page.resize(740, 360, 1)
 
-    // The loop is empty, so both of its buttons are unavailable.
-    const parts = [".loop label", ".loop button", ".loop button + button", ".steps"]
+    // The loop is empty, so all of its buttons are unavailable.
+    const parts = [".loop label", ".earlier", ".later", ".undo", ".clear", ".steps"]
     for (const [index, part] of parts.entries()) {
       await page.click(await page.middleOf(part))
       await page.press(" ")
