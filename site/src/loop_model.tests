@@ -8,7 +8,8 @@ import ./rules/kit { Drum }
 
 with test_tabs, Speaker = SilentSpeaker {}
 
-data PlainNote { drum: Drum, offset: Int, first_due: Int }
+// `due` is when the note will be pressed this time round, if that's still to come.
+data PlainNote { drum: Drum, offset: Int, written_at: Int, due: Int? = none }
 
 data Model {
   layers: List<List<PlainNote>> = [],
@@ -34,7 +35,18 @@ fn Model.press(edit self, drum: Drum) {
   offset = offset_at(nearest) else return
   there = @notes().filter(note => note.offset == offset)
   if there.size == 8 or there.any(note => note.drum == drum) { return }
-  @layers[@layers.size - 1].push(PlainNote { drum, offset, first_due: nearest + 4000 })
+  @layers[@layers.size - 1].push(PlainNote { drum, offset, written_at: nearest })
+}
+
+fn Model.slide(edit self, distance: Int) {
+  for edit layer in @layers {
+    for edit note in layer {
+      note.offset = (note.offset + distance).floor_mod(4000)
+      if note.due is not none and offset_at(@time) is some(playing) and note.offset > playing {
+        note.due = @time - playing + note.offset
+      }
+    }
+  }
 }
 
 fn Model.let_pass(edit self, time: Int) {
@@ -42,20 +54,25 @@ fn Model.let_pass(edit self, time: Int) {
   for _ in 0..time {
     @time += 1
     if @time % 125 != 0 { continue }
-    for note in @notes() {
-      if offset_at(@time) == note.offset and @time >= note.first_due { @pressed.push(note.drum) }
+    for edit layer in @layers {
+      for edit note in layer {
+        if offset_at(@time) == 0 and note.written_at < @time { note.due = @time + note.offset }
+        if note.due != @time { continue }
+        @pressed.push(note.drum)
+        note.due = none
+      }
     }
   }
 }
 
-type Move = press | chord | glance | listen | record | undo | clear | pause | start_over
+type Move = press | chord | glance | listen | record | undo | clear | slide | pause | start_over
 
 table weight(move: Move) -> Int {
-  :press or :glance     => 14
-  :listen or :record    => 7
-  :pause                => 4
-  :undo or :chord       => 2
-  :clear or :start_over => 1
+  :press or :glance or :slide => 14
+  :listen or :record          => 7
+  :pause                      => 4
+  :undo or :chord             => 2
+  :clear or :start_over       => 1
 }
 
 fn make(move: Move, roll: Int, tab: BrowserTab, edit model: Model) {
@@ -90,6 +107,10 @@ fn make(move: Move, roll: Int, tab: BrowserTab, edit model: Model) {
       if not model.notes().is_empty() { tab.click("Clear") }
       for edit layer in model.layers { layer.clear() }
     }
+    :slide => for _ in 0..[1, 1, 1, 2, 9][roll % 5] {
+      tab.press(if roll % 2 == 0 { "left" } else { "right" })
+      model.slide(if roll % 2 == 0 { -125 } else { 125 })
+    }
     :pause => {
       tab.press("space")
       model.is_paused = not model.is_paused
@@ -100,7 +121,7 @@ fn make(move: Move, roll: Int, tab: BrowserTab, edit model: Model) {
       model.is_paused = false
       model.time = 0
       for edit layer in model.layers {
-        for edit note in layer { note.first_due = 0 }
+        for edit note in layer { note = PlainNote { ..note, written_at: 0, due: none } }
       }
     }
   }
@@ -115,7 +136,7 @@ test "the page presses what the plain loop does, in the same order" {
   tab.set_frame_rate(4)
   tab.press("space")
   make(:record, 0, tab, edit model)
-  for _ in 0..100 {
+  for _ in 0..130 {
     // The song's end is left to the other tests.
     if model.time > 135_000 { break }
     make(moves[dice.below(moves.size)], dice.below(15), tab, edit model)
