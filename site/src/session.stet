@@ -199,7 +199,16 @@ pub fn clear_loop() {
 
 pub fn move_loop(direction: Direction) {
   claim identical(@show, old @show)
-  claim if old @is_demo { identical(@looper, old @looper) }
+  claim @is_paused == old @is_paused and @step_due_at == old @step_due_at
+  claim if old @is_demo { identical(@looper, old @looper) } else { Looper.move.calls.size == 1 }
+
+  // The loop is told where the song is, even in a pause.
+  claim before Looper.move(_, way, latest, _) {
+    way == direction and match old @show.phase {
+      :song(step) => latest == Beat { song: old @songs_started, step }
+      else => latest is none
+    }
+  }
 
   if @is_demo { return }
   beat = if @show.phase is :song(step) { Beat { song: @songs_started, step } } else { none }

@@ -170,6 +170,41 @@ pub fn Looper.move(edit self, direction: Direction, now: Beat?, playing_since: I
       and note.written_on == was.written_on
   }
 
+  // What has sounded this time round stays in the past, and nothing joins it there. A note is due
+  // just once each time round, so none is doubled and none is dropped.
+  claim every index, was in old @notes {
+    every beat: Beat {
+      if now is some(latest) and share_a_lap(beat, latest) and beat.step <= latest.step {
+        if @notes[index].is_due(beat) {
+          was.is_due(beat)
+        } else {
+          not was.is_due(beat) or beat.step < playing_since
+        }
+      }
+    }
+  }
+
+  // In any other time round, a note is played where the picture shows it.
+  claim every note in @notes {
+    every beat: Beat {
+      if not (now is some(latest) and share_a_lap(beat, latest)) { is_settled(note, beat) }
+    }
+  }
+
+  // So it is in this one, if it was still to come and so is its new step.
+  claim every index, was in old @notes {
+    every beat: Beat {
+      if now is some(latest)
+          and share_a_lap(beat, latest)
+          and beat.step > latest.step
+          and was.is_due(beat)
+          and slot_at(latest.step) is some(playing)
+          and @notes[index].slot > playing {
+        is_settled(@notes[index], beat)
+      }
+    }
+  }
+
   claim @is_recording == old @is_recording and @layer == old @layer
 
   @notes = @notes.map(note => note.moved(direction, now, playing_since))
@@ -184,24 +219,74 @@ pub fn Looper.drums_at(self, beat: Beat) -> List<Drum> {
   @notes.filter(note => note.is_due(beat)).map(note => note.drum)
 }
 
-// While no move is holding a note back, this is the loop as the picture shows it.
-spec fn is_settled(looper: Looper, beat: Beat) -> Bool {
-  every note in looper.notes {
-    if note.hold is some(hold) and beat.place() is some((lap, _)) { hold.lap != lap }
+// The times round begin on step 16, and every 32 steps from there, of which each fifth is a rest.
+spec fn lap_number(beat: Beat) -> Int { (beat.step + 16) / 32 }
+
+spec fn share_a_lap(a: Beat, b: Beat) -> Bool {
+  a.song == b.song and lap_number(a) == lap_number(b) and slot_at(a.step) is not none
+}
+
+spec fn is_in_later_lap(beat: Beat, written_on: Beat) -> Bool {
+  beat.song != written_on.song or lap_number(beat) > lap_number(written_on)
+}
+
+// No move is holding the note back in this beat's time round.
+spec fn is_settled(note: Note, beat: Beat) -> Bool {
+  if note.hold is some(hold) and beat.place() is some((lap, _)) { hold.lap != lap }
+}
+
+// However it's been moved, a note is due on exactly one beat of each time round, beginning with the
+// one after it was written.
+pub proof fn a_note_is_due_once_each_lap(note: Note, beat: Beat, other: Beat) {
+  require share_a_lap(beat, other)
+  claim if note.is_due(beat) and note.is_due(other) { beat == other }
+  claim is_in_later_lap(beat, note.written_on)
+    == any due: Beat { share_a_lap(beat, due) and note.is_due(due) }
+
+  if beat.place() is some((lap, _)) and is_in_later_lap(beat, note.written_on) {
+    turn = Beat { song: beat.song, step: Step(lap.first_step + note.slot_in(lap)) }
+    prove share_a_lap(beat, turn) and note.is_due(turn)
   }
+}
+
+pub proof fn a_settled_note_is_due_on_its_step(note: Note, beat: Beat) {
+  require is_settled(note, beat)
+  claim note.is_due(beat)
+    == (slot_at(beat.step) == note.slot and is_in_later_lap(beat, note.written_on))
+}
+
+// Only where it's heard in the time round that's playing can differ.
+pub proof fn earlier_then_later_puts_a_note_back(
+  note: Note,
+  first: Beat?,
+  second: Beat?,
+  since: Int,
+) {
+  spec back = note.moved(:earlier, first, since).moved(:later, second, since)
+  claim Note { ..back, hold: note.hold } == note
 }
 
 // From the player's side: a note is pressed once on each later beat that falls on its step.
 pub proof fn a_note_comes_round_once(looper: Looper, note: Note, beat: Beat) {
-  require looper.notes.has(note) and slot_at(beat.step) == note.slot and is_settled(looper, beat)
-  require beat.song != note.written_on.song or beat.step - note.slot > note.written_on.step
+  require looper.notes.has(note) and slot_at(beat.step) == note.slot
+  require is_in_later_lap(beat, note.written_on)
+  require every other in looper.notes { is_settled(other, beat) }
   claim looper.drums_at(beat).count(drum => drum == note.drum) == 1
+
+  prove every other in looper.notes {
+    if other.is_due(beat) { other.slot == note.slot }
+  }
+
+  prove looper.notes.count(other => other.is_due(beat) and other.drum == note.drum) >= 1
+  prove looper.notes.count(other => other.is_due(beat) and other.drum == note.drum)
+    <= looper.notes.count(other => other.slot == note.slot and other.drum == note.drum)
 }
 
 // Nor is the press that wrote it heard again for a whole time round, however early it was.
 pub proof fn a_press_is_never_echoed(looper: Looper, note: Note, beat: Beat) {
-  require looper.notes.has(note) and slot_at(beat.step) == note.slot and is_settled(looper, beat)
+  require looper.notes.has(note) and slot_at(beat.step) == note.slot
   require slot_at(note.written_on.step) == note.slot
+  require every other in looper.notes { is_settled(other, beat) }
   require beat.song == note.written_on.song and -32 < beat.step - note.written_on.step < 32
   claim not looper.drums_at(beat).has(note.drum)
 }
