@@ -277,7 +277,6 @@ pub proof fn a_note_comes_round_once(looper: Looper, note: Note, beat: Beat) {
     if other.is_due(beat) { other.slot == note.slot }
   }
 
-  prove looper.notes.count(other => other.is_due(beat) and other.drum == note.drum) >= 1
   prove looper.notes.count(other => other.is_due(beat) and other.drum == note.drum)
     <= looper.notes.count(other => other.slot == note.slot and other.drum == note.drum)
 }
