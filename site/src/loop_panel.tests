@@ -532,3 +532,14 @@ test "a move leaves the rest of the page as it was, and a browser's shortcut mov
   expect player.lit_steps() == [12]
     and player.listen_to(27_000).map(sound => sound.0) == [26_875; 3]
 }
+
+test "a full loop that's moved half way round in a pause still plays each note once" {
+  set_time_limit(120s)
+  var player = start_recording()
+  for step in 0..32 { player.press_at(2000 + step * 125, "q w e r t y u i") }
+  player.press_at(7875, "space {each("left ", "right ").repeat(16)} space")
+  player.skip_to(9999)
+  expect heard().size == 2 * 256
+  expect player.listen_to(11_999).map(sound => sound.0)
+    == List.filled_by(128, note => 10_000 + note / 8 * 125)
+}
