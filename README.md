@@ -34,6 +34,7 @@ The loop is two bars of sixteenths: 32 steps, 4 seconds. It starts with each ver
 - **A move never doubles a note or drops one.** Each note is still played exactly once each time round, beginning the time round after it was written. So in two cases the picture shows a note's new step at once, but you hear it there only from the next time round:
   - A note that has already sounded this time round isn't played again, even if it's moved to a step that's still to come. So after Earlier takes a note from the first step to the last, that step is silent once.
   - A note that's still to come, and is moved to a step that has gone by, is played once more where it was last due. So after Later takes a note from the last step to the first, it's heard on both, once. Several such moves can bring more than eight notes, or one drum twice, onto that step.
+  - A note that a demo passed over in silence hasn't sounded, so after Take over it's heard at once if it's moved ahead.
 - **The loop is kept** until a reload. Record goes off by itself only when the song ends or a demo starts.
 - **In a demo,** even a paused one, the loop is silent and its controls are unavailable. They come back with Take over, Start over or the end of the song.
 - **The picture** has a bar for each step, as tall as the step is full, and lights the one that's playing. While Record is on, its panel and the stage's edge are red.
@@ -58,9 +59,10 @@ Each proof holds for any presses at any times. Those about the page rely on Stet
 
 ### The loop holds only what you recorded, and plays each note once each time round
 
-- **Proved:** only a key, a pointer or an assistive tool's click can write a note, and never the loop or the demo. Such a press is written after it has sounded, as the same drum, exactly when Record is on, the song is playing, and its sixteenth is in a verse or chorus, has room and hasn't got that drum. That's the nearest sixteenth, given when the current step was due. Undo removes just the latest layer that has notes, and Clear removes all. Neither changes Record, the hands or the counts, and in a demo they do nothing, and nor does Record. Starting the song keeps the notes. Each time the song moves on a step outside a demo, it presses that step's notes once each, in the order they were written, and nothing else. A note isn't pressed within a time round of the sixteenth that it was written on, in that song.
-- **Only tested:** when a step is due, that a pause replays no step, that Record goes off as the song ends, that each control and key calls the right function, and that none puts in a fresh or an old loop. The page is compared with a plain loop over random sessions of presses, layers, pauses and restarts.
-- **Measured:** over two whole songs with all 256 notes, on a desktop processor, a note was 1 ms late at the median and 23 ms at worst, and a key took about 2 ms to start its sound, or 19 at worst. With the processor slowed four times, ten seconds of it gave 5 and 54 ms for a note, and about 15 and 37 for a key.
+- **Proved:** only a key, a pointer or an assistive tool's click can write a note, and never the loop or the demo. Such a press is written after it has sounded, as the same drum, exactly when Record is on, the song is playing, and its sixteenth is in a verse or chorus, has room and hasn't got that drum. That's the nearest sixteenth, given when the current step was due. Undo removes just the latest layer that has notes, and Clear removes all. Neither changes Record, the hands or the counts, and in a demo they do nothing, and nor does Record. Starting the song keeps the notes. Each time the song moves on a step outside a demo, it presses the notes that are due then, once each, in the order they were written, and nothing else. However it's been moved, a note is due on exactly one step of each time round after the one that it was written in, and in that one on none. That's its own step, unless a move has held it back for that time round.
+- **Proved of a move:** it takes every note one step round, and keeps its drum, its layer and its place in the order, so Earlier and then Later puts it back. It leaves the arms, the counts, the song's position, Record and the layer as they were, makes no sound, and does nothing in a demo. It never makes a note that has sounded due again that time round, or takes one that's still to come into the past. If a note and its new step are both still to come, it's due there at once, and no note is held back beyond that time round.
+- **Only tested:** when a step is due, which notes a demo passed over before Take over, that a pause replays no step, that Record goes off as the song ends, that each control and key calls the right function, and that none puts in a fresh or an old loop. The page is compared with a plain loop over random sessions of presses, layers, moves, pauses and restarts.
+- **Measured:** over two whole songs with all 256 notes, on a desktop processor, a note was 1 ms late at the median and 23 ms at worst, and a key took about 2 ms to start its sound, or 19 at worst. With the processor slowed four times, ten seconds of it gave 5 and 54 ms for a note, and about 15 and 37 for a key. Over one song with all 256 notes and 611 moves, the loop made just as many presses as with none, and a move took about 2 ms, or 22 at worst.
 - **Limit:** a note is judged when the page plays it, like any press. So a step that's late leaves the hands less time for the next, and on a slow device that can make a click.
 
 ### Each press makes exactly one immediate sound
@@ -90,12 +92,12 @@ The loop's notes are presses, so this rule and the next three cover them too.
 
 ### Only starting afresh takes an arm away
 
-- **Proved:** the song is started only by the functions for Start over, Watch a demo and the main button, and the main button's never starts it during the song. The functions for Band, Take over, Record, Undo and Clear leave the show exactly as it was.
+- **Proved:** the song is started only by the functions for Start over, Watch a demo and the main button, and the main button's never starts it during the song. The functions for Band, Take over, Record, Undo, Clear, Earlier and Later leave the show exactly as it was.
 - **Only tested:** that each control calls the right function, and that none puts in a fresh or an old show by itself. The tests use Band, Pause, Resume and leaving the tab with each number of arms, and Take over with three and with eight.
 
 ### The rest
 
-The song's timing, the band, the demo and everything that's shown are only tested. That includes the sticks landing on their drums, the counts as they're printed, the words that ask for a tap, the captions, the loop's picture and the fit on a phone. In 18 windows, the loop's panel covers no drum and leaves the kit at least nine tenths of its earlier size. The list of drums that are out of reach is tested for all 210 sets of eight arms.
+The song's timing, the band, the demo and everything that's shown are only tested. That includes the sticks landing on their drums, the counts as they're printed, the words that ask for a tap, the captions, the loop's picture and the fit on a phone. In 19 windows, the loop's panel covers no drum and leaves the kit at least nine tenths of its earlier size. The list of drums that are out of reach is tested for all 210 sets of eight arms.
 
 ## The code
 
