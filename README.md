@@ -33,7 +33,7 @@ The loop is two bars of sixteenths: 32 steps, 4 seconds. It starts with each ver
 - **Earlier (Left)** and **Later (Right)** move every note, in every layer, by one step, and wrap round at the ends. They act at once, whether the song is playing, paused or stopped, and make no sound. A move leaves Record and its layer as they are, and Undo doesn't take it back. Both are unavailable whenever Undo is.
 - **A move never doubles a note or drops one.** Each note is still played exactly once each time round, beginning the time round after it was written. So in two cases the picture shows a note's new step at once, but you hear it there only from the next time round:
   - A note that has already sounded this time round isn't played again, even if it's moved to a step that's still to come. So after Earlier takes a note from the first step to the last, that step is silent once.
-  - A note that's still to come, and is moved to a step that has gone by, is played once more where it was last due. So after Later takes a note from the last step to the first, it's heard on both, once. Several such moves can bring more than eight notes, or one drum twice, onto that step.
+  - A note that's still to come, and is moved to a step that has gone by, is played once more where it was last due. So after Later takes a note from the last step to the first, it's heard on both, once. Even one such move can crowd that step, with more than eight notes or one drum twice. Any that then click count as misses, and are studied for the next arm.
   - A note that a demo passed over in silence hasn't sounded, so after Take over it's heard at once if it's moved ahead.
 - **The loop is kept** until a reload. Record goes off by itself only when the song ends or a demo starts.
 - **In a demo,** even a paused one, the loop is silent and its controls are unavailable. They come back with Take over, Start over or the end of the song.
@@ -59,9 +59,12 @@ Each proof holds for any presses at any times. Those about the page rely on Stet
 
 ### The loop holds only what you recorded, and plays each note once each time round
 
-- **Proved:** only a key, a pointer or an assistive tool's click can write a note, and never the loop or the demo. Such a press is written after it has sounded, as the same drum, exactly when Record is on, the song is playing, and its sixteenth is in a verse or chorus, has room and hasn't got that drum. That's the nearest sixteenth, given when the current step was due. Undo removes just the latest layer that has notes, and Clear removes all. Neither changes Record, the hands or the counts, and in a demo they do nothing, and nor does Record. Starting the song keeps the notes. Each time the song moves on a step outside a demo, it presses the notes that are due then, once each, in the order they were written, and nothing else. However it's been moved, a note is due on exactly one step of each time round after the one that it was written in, and in that one on none. That's its own step, unless a move has held it back for that time round.
-- **Proved of a move:** it takes every note one step round, and keeps its drum, its layer and its place in the order, so Earlier and then Later puts it back. It leaves the arms, the counts, the song's position, Record and the layer as they were, makes no sound, and does nothing in a demo. It never makes a note that has sounded due again that time round, or takes one that's still to come into the past. If a note and its new step are both still to come, it's due there at once, and no note is held back beyond that time round.
-- **Only tested:** when a step is due, which notes a demo passed over before Take over, that a pause replays no step, that Record goes off as the song ends, that each control and key calls the right function, and that none puts in a fresh or an old loop. The page is compared with a plain loop over random sessions of presses, layers, moves, pauses and restarts.
+- **Proved of recording:** only a key, a pointer or an assistive tool's click can write a note, and never the loop or the demo. A press sounds first, and is then written as the same drum on the nearest sixteenth, or on the next one after a stall. It's written exactly when Record is on, the song is playing, and that sixteenth is in a verse or chorus, has room and hasn't got that drum.
+- **Proved of playing:** a note is due on exactly one step of each time round, beginning the time round after it was written. That's the step that the loop has it on, except in the two cases under "A move never doubles a note or drops one". Outside a demo, each step of the song presses the notes that are due on it, in the order they were written, and nothing else.
+- **Proved of keeping:** Undo removes just the latest layer that has notes, and Clear removes all. Neither changes Record, the hands or the counts. Starting the song keeps the notes. In a demo, none of the loop's controls does anything.
+- **Proved of a move:** every note goes one step round, and keeps its drum, its layer and its place in the order. So Earlier and then Later puts it back. The move itself sounds no drum, and leaves the arms, the counts, the song's position, Record and the layer as they were. It can still cause misses later in that time round, by crowding a step.
+- **Proved of hearing a move:** if a note and its new step are both still to come, it's heard there in this time round. From the next time round, every note is. No note is dropped. Nor is one played twice in a time round, provided that the page knows when the loop began to play in this song.
+- **Only tested:** that it does know that, after a start or Take over. So are the time at which each step is due, that a pause replays no step, and that Record goes off as the song ends. So is the wiring: that each control and key does its own job, and that none puts in a fresh or an old loop. The page is compared with a plain loop over random sessions of presses, layers, moves, pauses and restarts.
 - **Measured:** over two whole songs with all 256 notes, on a desktop processor, a note was 1 ms late at the median and 23 ms at worst, and a key took about 2 ms to start its sound, or 19 at worst. With the processor slowed four times, ten seconds of it gave 5 and 54 ms for a note, and about 15 and 37 for a key. Over one song with all 256 notes and 611 moves, the loop made just as many presses as with none, and a move took about 2 ms, or 22 at worst.
 - **Limit:** a note is judged when the page plays it, like any press. So a step that's late leaves the hands less time for the next, and on a slow device that can make a click.
 
@@ -94,6 +97,7 @@ The loop's notes are presses, so this rule and the next three cover them too.
 
 - **Proved:** the song is started only by the functions for Start over, Watch a demo and the main button, and the main button's never starts it during the song. The functions for Band, Take over, Record, Undo, Clear, Earlier and Later leave the show exactly as it was.
 - **Only tested:** that each control calls the right function, and that none puts in a fresh or an old show by itself. The tests use Band, Pause, Resume and leaving the tab with each number of arms, and Take over with three and with eight.
+- **Not kept** after a double click on Watch a demo or Take over, when Space can start the song over instead of pausing it. No proof says which control Space reaches. REVIEWS.md has the steps.
 
 ### The rest
 
