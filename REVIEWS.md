@@ -1,5 +1,48 @@
 # Reviews
 
+## 2027-01-08, at 75a7fa1
+
+This looked where the review below didn't. Its bug hasn't been mended yet.
+
+### Bug 1: when the page is busy, one tap makes two presses
+
+- **Input:** on a touch screen at 844 by 390, tap Start the song. At 3 s, keep the page busy for 250 ms. As that begins, tap the kick, and 125 ms later the open hat, each for 50 ms. Send the touches on time, without waiting for the page to answer each one.
+- **Right:** two sounds, 2 hits and no misses, and the arm grows at the left ribs. That's what happens when the page isn't busy, and a mouse makes two sounds even when it is. SPEC.md says that "each press makes exactly one immediate sound", and README.md that a finger "is one press, made as it lands". It allows a stall to squeeze presses together, but not to add one.
+- **Seen:** three sounds: the kick, the open hat, and then a click on the open hat. There are 2 hits and 1 miss, and the arm grows at the right ribs, to rescue a press that nobody made.
+- **A slow device is enough,** with no forced stall. Each run here was 100 taps, on the kick and the hi-hat by turns:
+
+| Processor | Time between taps | Loop | Presses that the taps made |
+|-|-|-|-|
+| full speed | 80 or 125 ms | 256 notes | 100 |
+| slowed four times | 125 ms | empty, 96 or 256 notes | 100 |
+| slowed four times | 80 ms | empty | 116 and 124, in two runs |
+| slowed six times | 125 ms | 96 notes | 108 and 137 |
+| slowed six times | 125 ms | 256 notes | 125 and 142 |
+
+### Bug 2: back out of a click on Clear, and the next Space empties the loop
+
+- **Input:** at 1280 by 800, record a note and let the song play. Press the mouse on Clear, slide off it, and let go. Nothing is cleared, as is right. Drum on the keys for two seconds, and press Space.
+- **Right:** the song pauses and the loop is kept. README.md says that Space "starts and pauses the song", and the main button still says "Pause", with "Space" beside it.
+- **Seen:** the song plays on, and the loop is empty, for good. The only warning is a ring round Clear. A right click on Clear does the same.
+- After sliding off Undo, Space removes the latest layer. After sliding off Start over at 45 s, it drops two grown arms and the counts. It's usual for a browser to give Space to such a button, but here the player has just declined to lose that work. This is like the bug below, but needs no double click.
+
+### For the owner to decide
+
+1. **In forced colors, as in Windows' high contrast, the loop's picture is blank.** With 7 notes there are no bars and no lit step, so a move shows nothing. The song's progress bars go too. The kit and the buttons are fine.
+2. **Larger text hides the counts on a phone on its side.** With the browser's font size at 20 px, the loop's panel covers most of them at 750 by 342, and runs into them at 640 by 360 and 915 by 356. At 24 px, the caption runs into the timeline even at 1366 by 650.
+3. **The same presses can score differently on a fast, idle machine.** Two runs of the demo had 117 and 133 misses in 1,760 presses, and the last arm rescued "11 of 16" in one and "26 of 32" in the other. The same arms grew. README.md warns of timing only for a slow device.
+4. **Two gaps that README.md names are real.** D twice, 200 ms apart, in a stall of 250 ms, was a hit and a miss. An imitated assistive tool's click on the kick, 200 ms after a finger slid off the snare and lifted, made no sound.
+
+### What else was tried
+
+All of it was on the built page in Chromium. Other browsers, real devices and real assistive tools weren't tried, and the slow devices were Chromium's own slowing.
+
+- Leaving the page and coming Back gave the paused song with its loop, or a wholly fresh page if the browser had dropped it. A clock that jumped by 26, 25 and 400 days broke nothing.
+- With 20,000 presses in one pause, a press stayed at about 1 ms, the counts added up, and an arm grew.
+- Ten fingers at once made ten sounds, and a roll of twelve taps just after Start the song made twelve. Broad fingers on the drums nearest the panel, at 568 by 320, never worked a button.
+- A drum's key played at each stop of Tab, and Space still paused with F and Z pressed while it was down. Keys in the page's first three seconds started their sounds within 14 ms, even with the processor slowed four times.
+- In 42 windows at the usual font size, in the count-in, a late chorus and the encore, the panel and the footer fitted, and the panel covered no drum. In nine, the box of the title or the counts overlapped a drum's. That was slight in the one that I looked at, 800 by 600.
+
 ## 2027-01-08, at 6ae7b38
 
 ### Bug: after a double click, Space throws the arms away
