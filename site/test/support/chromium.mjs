@@ -115,6 +115,42 @@ class Page {
     await this.touch(...fingers)
     await this.lift()
   }
+
+  // One of several fingers, which lands, slides and lifts whatever the others are doing.
+  finger(id) {
+    const send = (type, point) =>
+      this.send("Input.dispatchTouchEvent", { type, touchPoints: [{ ...point, id }] })
+    let place
+    return {
+      land: point => send("touchStart", (place = point)),
+      slide: point => send("touchMove", (place = point)),
+      lift: () => send("touchEnd", place),
+    }
+  }
+
+  stall(ms) {
+    return this.evaluate(`for (const until = Date.now() + ${ms}; Date.now() < until; );`)
+  }
+
+  // Takes each `[ms, step]` on time, without waiting for the page to answer the one before. A tap's
+  // click is sent only once the page has answered its lift, so this waits for those too.
+  async perform(steps) {
+    const start = Date.now()
+    const answers = []
+    for (const [ms, step] of steps.toSorted(([first], [second]) => first - second)) {
+      await sleep(Math.max(start + ms - Date.now(), 0))
+      answers.push(step())
+    }
+
+    await Promise.all(answers)
+    for (let frame = 0; frame < 3; frame++) await this.evaluate("new Promise(requestAnimationFrame)")
+  }
+
+  // The steps of a tap, for `perform`.
+  tapAt(ms, point, { id = 0, lasting = 50 } = {}) {
+    const finger = this.finger(id)
+    return [[ms, () => finger.land(point)], [ms + lasting, finger.lift]]
+  }
 }
 
 // Runs `steps` on the page in a new browser. The script `prelude` runs before the page's own.

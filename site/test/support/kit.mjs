@@ -19,7 +19,7 @@ function watchPresses() {
 }
 
 // Runs `steps`, whose `pressed()` gives the keys of the drums that have sounded since it last did.
-export function withKit(steps) {
+export function withKit(steps, options) {
   return withPage(`(${watchPresses})()`, async page => {
     for (const key of keys) await page.press(key)
     const pans = await page.evaluate("pans.splice(0)")
@@ -28,5 +28,13 @@ export function withKit(steps) {
       const latest = await page.evaluate("pans.splice(0)")
       return latest.map(pan => keys[pans.indexOf(pan)]).join("")
     })
-  })
+  }, options)
+}
+
+// The same, on a phone that's on its side.
+export function withPhone(steps) {
+  return withKit(async (page, pressed) => {
+    await page.resize(844, 390, 1)
+    await steps(page, pressed)
+  }, { hasTouchScreen: true })
 }
