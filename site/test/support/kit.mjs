@@ -18,6 +18,12 @@ function watchPresses() {
   }
 }
 
+// This runs in the page too. Some browsers call every click a mouse's, even a finger's.
+export function hidePointerOfClicks() {
+  const hide = click => Object.defineProperty(click, "pointerType", { value: "mouse" })
+  addEventListener("click", hide, { capture: true })
+}
+
 // Runs `steps`, whose `pressed()` gives the keys of the drums that have sounded since it last did.
 export function withKit(steps, options) {
   return withPage(`(${watchPresses})()`, async page => {
