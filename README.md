@@ -45,7 +45,7 @@ The loop is two bars of sixteenths: 32 steps, 4 seconds. It starts with each ver
 
 - A hand is *free* 90 ms after its last stroke. It can *reach* a drum that's inside its arm's circle, if it has had time to travel there from its last drum. The circle is centered out on the arm's own side, and not on its socket.
 - Of the free hands that can reach, the least awkward one plays. Awkwardness adds up the distance, the strain of recent strokes and the arms that it would cross. So crossed elbows are avoided, but are never a reason to refuse a hit.
-- A click takes up no hand. Holding down a key, the mouse or a finger is one press, made as it lands. So is an assistive tool's click, which has no pointer going down before it.
+- A click takes up no hand. Holding down a key, the mouse or a finger is one press, made as it lands, however late the page handles it. So is an assistive tool's click, which has no pointer going down before it.
 - A press happens when the page handles it, even after a stall. So a stall can squeeze two presses together, and make the second a miss.
 - A socket *would have rescued* a miss if that press comes out clean when the whole round is played again with an arm there. That includes freeing another hand for it.
 - The most rescues win. A hit that the replay spoils counts only in a tie.
@@ -73,9 +73,9 @@ Each proof holds for any presses at any times. Those about the page rely on Stet
 The loop's notes are presses, so this rule and the next three cover them too.
 
 - **Proved:** a press asks the speaker for exactly one sound, and nothing else asks it for a drum. The song's steps make no presses, except the loop's and the demo's. The sound is the drum if a free hand can reach, and otherwise the click. Whenever the speaker picks a voice for that sound, it picks the matching one. When the mouse's main button or a finger is found to land on a drum, it makes one press, unless it's a finger and the speaker says that the sound is asleep. Then it makes none.
-- **Only tested:** which drum a pointer lands on, whether the sound is asleep, that a key or an assistive tool makes one press, that a pointer's own click makes no second one, that no other control makes any, and everything after the voice is picked. A recording of Web Audio's output shows that each of the twenty drums and the click is heard once, begins within 1 ms and speaks within 5. Other tests show that the samples are ready in advance, and that a first key, click or tap wakes the browser's audio.
+- **Only tested:** which drum a pointer lands on, whether the sound is asleep, that a key or an assistive tool makes one press, that a pointer's own click makes no second one, even in a stall or on a slow device, that no other control makes any, and everything after the voice is picked. A recording of Web Audio's output shows that each of the twenty drums and the click is heard once, begins within 1 ms and speaks within 5. Other tests show that the samples are ready in advance, and that a first key, click or tap wakes the browser's audio.
 - **Not kept** if the browser is slow to wake the audio for a key, a mouse or an assistive tool. Only the last 80 ms of those presses are heard when it wakes, so that one hand's drums don't all sound at once, and that's only tested.
-- **Limits:** a press in the page's first moments may wait for its samples to be made. And if a pointer lifts from the stage with no click of its own, an assistive tool's click in the next half second may be taken for that one.
+- **Limits:** a press in the page's first moments may wait for its samples to be made. And where the page can't tell an assistive tool's click from a pointer's own, it takes it as the pointer's, so it does nothing. That may happen for half a second after a pointer lifts with no click that says whose it is. It always happens to a click that calls itself a finger's, once a finger has been on the page.
 - **Not checked:** the delay that the browser and the device add, whether it sounds good, and real assistive tools. The tests imitate their events.
 
 ### No hand hits two drums at once

@@ -1,6 +1,7 @@
 import ./audio/speaker { Speaker }
 import ./audio/web_speaker { WebSpeaker }
 import ./controls { Controls }
+import ./fingers
 import ./loop_panel { LoopPanel }
 import ./pointers
 import ./rules/kit { Drum }
@@ -89,8 +90,14 @@ view Page() {
   <main
     class="dark"
     on.keydown={handle_key(event)}
-    on.pointerdown={pointers.ask_for_tap_if_asleep(event)}
-    on.pointerup={Speaker.wake()}
+    on.pointerdown={
+      fingers.land(event)
+      pointers.ask_for_tap_if_asleep(event)
+    }
+    on.pointerup={
+      fingers.lift(event)
+      Speaker.wake()
+    }
   >
     <header>
       <h1>"One " <span>"More "</span> <span>"Arm"</span></h1>
@@ -102,7 +109,7 @@ view Page() {
       role="presentation"
       on.pointerdown={pointers.land(event)}
       on.pointerup={pointers.lift(event)}
-      on.pointerleave={pointers.leave()}
+      on.pointerleave={pointers.leave(event)}
       on.click={pointers.click(event)}
     >
       <Stage/>

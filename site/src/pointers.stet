@@ -1,17 +1,14 @@
 // Which of the things that a mouse, a finger or an assistive tool does are presses.
 import browser
 import ./audio/speaker { Speaker }
+import ./fingers { is_finger, longest_click_delay_ms }
 import ./rules/kit { Drum }
 import ./session
 
-// Some lifts are never followed by a click, such as a sliding finger's. This goes by the events'
-// own times, so a stall doesn't part a click from its lift.
-const longest_click_delay_ms = 500.0
+// How far the mouse has got on its way to a click.
+type Mouse = idle | down | lifted(time_stamp: F64)
 
-// How far the latest pointer has got on its way to a click.
-type Pointer = idle | down | lifted(PointerEvent)
-
-var pointer = Pointer.idle
+var mouse = Mouse.idle
 
 // Whether the page is asking for a tap, which wakes the sound.
 pub var needs_tap = false
@@ -22,9 +19,6 @@ pub fn watch_sound() {
     if await Speaker.wait_for_change() != :changed { return }
   }
 }
-
-// A pen counts too, since a browser may allow it no sound until it lifts.
-fn is_finger(event: PointerEvent) -> Bool { event.touch or event.pen }
 
 fn would_sound_late(event: PointerEvent) -> Bool { is_finger(event) and Speaker.is_asleep() }
 
@@ -49,15 +43,16 @@ pub fn land_on(drum: Drum, event: PointerEvent) {
 
 // These four hear the whole stage.
 pub fn land(event: PointerEvent) {
-  if event.button == 0 { @pointer = :down }
+  if event.button == 0 and not is_finger(event) { @mouse = :down }
 }
 
 pub fn lift(event: PointerEvent) {
-  @pointer = if event.button == 0 { :lifted(event) } else { :idle }
+  if is_finger(event) { return }
+  @mouse = if event.button == 0 { :lifted(event.time_stamp) } else { :idle }
 }
 
-pub fn leave() {
-  if @pointer is :down { @pointer = :idle }
+pub fn leave(event: PointerEvent) {
+  if @mouse is :down and not is_finger(event) { @mouse = :idle }
 }
 
 // A pointer made its press as it landed, so only a click that none led up to makes another. The
@@ -65,22 +60,21 @@ pub fn leave() {
 pub fn click(event: PointerEvent) {
   claim session.press.calls.size <= 1
 
-  if is_from_pointer(event) {
-    @pointer = :idle
+  if fingers.take_own_click(event) { return }
+  if is_from_mouse(event) {
+    @mouse = :idle
   } else if drum_under(event) is some(drum) {
     session.press_and_record(drum)
   }
 }
 
-// A real pointer's click always has a count. An assistive tool's may have one or not, and may
-// follow pointer events that the tool has made up.
-fn is_from_pointer(click: PointerEvent) -> Bool {
-  is_counted = click.click_count > 0
-  match @pointer {
+// A real mouse's click always has a count. An assistive tool's may have one or not, and may follow
+// a mouse's events that the tool has made up.
+fn is_from_mouse(click: PointerEvent) -> Bool {
+  match @mouse {
     :idle => false
-    :down => is_counted
-    :lifted(lift) => click.time_stamp - lift.time_stamp < longest_click_delay_ms
-      and (is_counted or click.touch == lift.touch)
+    :down => click.click_count > 0
+    :lifted(time_stamp) => click.time_stamp - time_stamp < longest_click_delay_ms
   }
 }
 
