@@ -1,4 +1,4 @@
-import test_tabs { BrowserTab, open_tab, wait }
+import test_tabs { BrowserTab, css, open_tab, wait }
 import ./audio/band { Note }
 import ./audio/speaker { Sound, Speaker }
 
@@ -42,4 +42,22 @@ pub fn play_slowly(tab: BrowserTab, keys: Str) {
     tab.press("{key}")
     wait(500ms)
   }
+}
+
+// Leaves the song playing at 4 s, with Record off and a snare on the loop's ninth step.
+pub fn make_one_note_loop(tab: BrowserTab) {
+  tab.set_frame_rate(4)
+  tab.click("Record")
+  tab.click("Start the song")
+  wait(3s)
+  tab.press("f")
+  wait(1s)
+  tab.press("z")
+}
+
+// These count from one, as a person would.
+pub fn filled_steps(tab: BrowserTab) -> List<Int> {
+  List
+    .filled_by(32, slot => slot + 1)
+    .filter(step => tab.count(css(".step:nth-child({step}) div")) == 1)
 }

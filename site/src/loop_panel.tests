@@ -333,12 +333,7 @@ test "the stage and the panel are marked just while Record is on" {
   }
 }
 
-// These count from one, as a person would.
-fn Player.filled_steps(self) -> List<Int> {
-  List
-    .filled_by(32, slot => slot + 1)
-    .filter(step => @tab.count(css(".step:nth-child({step}) div")) == 1)
-}
+fn Player.filled_steps(self) -> List<Int> { helpers.filled_steps(@tab) }
 
 fn hits(drum: Drum, times: [Int]) -> List<(Int, Sound)> {
   times.map(time => (time, Sound.hit(drum)))
