@@ -1,4 +1,5 @@
-import test_tabs { BrowserTab, css, open_tab, wait }
+import random
+import test_tabs { BoundingBox, BrowserTab, css, open_tab, wait }
 import ./audio/speaker { Speaker }
 import ./helpers { SilentSpeaker, filled_steps, make_one_note_loop }
 
@@ -29,17 +30,6 @@ test "Space pauses the song after the mouse has backed out of a click" {
   expect tab.texts(css(".score div")) == ["Hits 2", "Misses 0"]
 }
 
-// The second half goes to whatever is in that place by then.
-fn press_twice(tab: BrowserTab, control: Str, with_finger: Bool) {
-  if not with_finger { return tab.double_click(control) }
-  box = tab.bounding_box(control)
-  for _ in 0..2 {
-    tab.finger_down(css("main"), box.x + box.width / 2.0, box.y + box.height / 2.0)
-    tab.finger_up()
-    wait(120ms)
-  }
-}
-
 test "Space pauses after a double click on Watch a demo or Take over" {
   set_time_limit(240s)
   (width, height, doubled) = each(
@@ -53,8 +43,71 @@ test "Space pauses after a double click on Watch a demo or Take over" {
   tab.resize(width, height)
   if doubled == "Watch a demo" { tab.double_click(doubled) } else { tab.click("Watch a demo") }
   wait(25s)
-  if doubled == "Take over" { press_twice(tab, doubled, with_finger: width == 390) }
+  if doubled == "Take over" {
+    make(if width == 390 { :double_tap } else { :double_click }, tab, tab.bounding_box(doubled))
+  }
+
   tab.press("space")
   expect tab.is_visible("Resume") and tab.count(css(".arm")) == 3 and tab.is_checked("Band")
   expect tab.is_visible("Take over") == (doubled == "Watch a demo")
+}
+
+type Gesture = click | double_click | right_click | slide_off | tap | double_tap | finger_slide
+
+fn make(gesture: Gesture, tab: BrowserTab, box: BoundingBox) {
+  (page, x, y) = (css("main"), box.x + box.width / 2.0, box.y + box.height / 2.0)
+  tab.point_at(page, x, y)
+  match gesture {
+    :double_click => tab.double_click(page)
+    :right_click => tab.right_click(page)
+    :click | :slide_off => {
+      tab.pointer_down()
+      if gesture == :slide_off { tab.point_at(page, 5, 5) }
+      tab.pointer_up()
+    }
+    :tap | :double_tap | :finger_slide => for _ in 0..(if gesture == :double_tap { 2 } else { 1 }) {
+      tab.finger_down(page, x, y)
+      if gesture == :finger_slide { tab.finger_move(page, 5, 5) }
+      tab.finger_up()
+      wait(120ms)
+    }
+  }
+}
+
+// All that the controls can change, apart from whether the song is paused.
+fn work_in(tab: BrowserTab) -> (List<Text>, List<Bool>, Int) {
+  (
+    tab.texts(css("#arm-count, .score div, #loop-size, .buttons button:not(#play)")),
+    [tab.is_checked("Band"), tab.is_checked("Record")],
+    tab.count(css(".step:nth-child(odd) div")),
+  )
+}
+
+// A note and a hit give Undo, Clear, a move and Start over something to change.
+fn add_note(tab: BrowserTab) {
+  if tab.is_visible("Take over") { tab.click("Take over") }
+  if tab.is_visible("Resume") { tab.click("Resume") }
+  if not tab.is_checked("Record") { tab.press("z") }
+  wait(2100ms)
+  tab.press("f")
+}
+
+test "whatever a mouse or a finger has done, Space only pauses or resumes" {
+  set_time_limit(240s)
+  var dice = random.new(u32(each(0..4)))
+  tab = open_tab("/")
+  tab.set_frame_rate(4)
+  tab.click("Watch a demo")
+  for _ in 0..25 {
+    wait(600ms)
+    if dice.below(3) > 0 { add_note(tab) }
+    for _ in 0..dice.below(4) { tab.press("shift+tab") }
+    boxes = tab.bounding_boxes(css(".loop > *, .buttons > *, input, #drum-snare"))
+    make(Gesture.all[dice.below(Gesture.all.size)], tab, boxes[dice.below(boxes.size)])
+    for _ in 0..2 {
+      (work, was_paused) = (work_in(tab), tab.is_visible("Resume"))
+      tab.press("space")
+      expect tab.is_visible("Resume") != was_paused and work_in(tab) == work
+    }
+  }
 }
