@@ -97,7 +97,6 @@ The loop's notes are presses, so this rule and the next three cover them too.
 
 - **Proved:** the song is started only by the functions for Start over, Watch a demo and the main button, and the main button's never starts it during the song. The functions for Band, Take over, Record, Undo, Clear, Earlier and Later leave the show exactly as it was.
 - **Only tested:** that each control calls the right function, and that none puts in a fresh or an old show by itself. The tests use Band, Pause, Resume and leaving the tab with each number of arms, and Take over with three and with eight.
-- **Not kept** after a double click on Watch a demo or Take over, when Space can start the song over instead of pausing it. No proof says which control Space reaches. REVIEWS.md has the steps.
 
 ### The rest
 

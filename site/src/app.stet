@@ -2,6 +2,7 @@ import ./audio/speaker { Speaker }
 import ./audio/web_speaker { WebSpeaker }
 import ./controls { Controls }
 import ./fingers
+import ./focus
 import ./loop_panel { LoopPanel }
 import ./pointers
 import ./rules/kit { Drum }
@@ -58,6 +59,7 @@ task tend_sound {
 }
 
 fn handle_key(event: KeyEvent) {
+  focus.screen_key(event)
   if event.ctrl or event.meta or event.alt { return }
   if Drum.for_key(event.code) is some(drum) {
     event.prevent_default()
@@ -70,8 +72,7 @@ fn handle_key(event: KeyEvent) {
     use_loop_key(event, () => session.move_loop(:earlier))
   } else if event.code == "ArrowRight" {
     use_loop_key(event, () => session.move_loop(:later))
-  } else if event.code == "Space" and event.target_is_self {
-    // A control that has the focus gets Space for itself.
+  } else if event.code == "Space" and (event.target_is_self or not focus.takes_space) {
     event.prevent_default()
     if not event.repeat { session.play_or_pause() }
   }
@@ -90,7 +91,10 @@ view Page() {
   <main
     class="dark"
     on.keydown={handle_key(event)}
+    on.focusin={focus.arrive(event.handle)}
+    on.mousedown={focus.point(event)}
     on.pointerdown={
+      focus.give_space_back()
       fingers.land(event)
       pointers.ask_for_tap_if_asleep(event)
     }

@@ -88,7 +88,7 @@ fn add_note(tab: BrowserTab) {
   if tab.is_visible("Take over") { tab.click("Take over") }
   if tab.is_visible("Resume") { tab.click("Resume") }
   if not tab.is_checked("Record") { tab.press("z") }
-  wait(2100ms)
+  if tab.has_text(css(".caption h2"), "One, two") { wait(2s) }
   tab.press("f")
 }
 
@@ -96,7 +96,8 @@ test "whatever a mouse or a finger has done, Space only pauses or resumes" {
   set_time_limit(240s)
   var dice = random.new(u32(each(0..4)))
   tab = open_tab("/")
-  tab.set_frame_rate(4)
+  tab.set_frame_rate(1)
+  tab.resize(844, 390)
   tab.click("Watch a demo")
   for _ in 0..25 {
     wait(600ms)
