@@ -112,3 +112,36 @@ test "whatever a mouse or a finger has done, Space only pauses or resumes" {
     }
   }
 }
+
+fn tab_to(tab: BrowserTab, control: Str) {
+  for _ in 0..12 {
+    tab.press("tab")
+    if tab.is_focused(control) { return }
+  }
+
+  panic("Tab never reached {control}")
+}
+
+test "Enter works the same control twice, and Space goes back to the song" {
+  set_time_limit(120s)
+  tab = open_tab("/")
+  make_one_note_loop(tab)
+  tab_to(tab, "Band")
+  tab.press("space")
+  expect not tab.is_checked("Band") and tab.is_visible("Pause")
+  tab.press("space")
+  expect not tab.is_checked("Band") and tab.is_visible("Resume")
+  tab.press("space")
+  wait(137s)
+  for (control, steps) in [("Later", List.filled(1, 11)), ("Clear", [])] {
+    tab_to(tab, control)
+    tab.press("enter")
+    wait(400ms)
+    tab.press("enter")
+    expect filled_steps(tab) == steps
+    expect tab.is_visible("Play again") and tab.count(css(".arm")) == 8
+  }
+
+  tab.press("space")
+  expect tab.is_visible("Pause") and tab.count(css(".arm")) == 2
+}
