@@ -145,3 +145,72 @@ test "Enter works the same control twice, and Space goes back to the song" {
   tab.press("space")
   expect tab.is_visible("Pause") and tab.count(css(".arm")) == 2
 }
+
+const side_controls: List<Str> = [
+  "Earlier", "Later", "Undo", "Clear", "Take over", "Start over", "Watch a demo",
+]
+
+fn is_available(tab: BrowserTab, control: Str) -> Bool {
+  tab.is_visible(control) and tab.is_enabled(control)
+}
+
+test "Enter does just what a click on the same control would, whatever keys come between" {
+  set_time_limit(240s)
+  seed = each(0..6)
+  var dice = random.new(u32(seed))
+  (keyed, clicked) = (open_tab("/"), open_tab("/"))
+  for tab in [keyed, clicked] {
+    tab.set_frame_rate(1)
+    for key in ["z", "space"] { tab.press(key) }
+  }
+
+  wait(3s)
+  for tab in [keyed, clicked] { tab.press("f") }
+  if seed % 2 == 1 { wait(140s) }
+  for _ in 0..12 {
+    controls = (side_controls + [css("#play")]).filter(control => is_available(keyed, control))
+    control = controls[dice.below(controls.size)]
+    tab_to(keyed, control)
+    var has_gone = false
+    for _ in 0..3 {
+      keyed.press("enter")
+      if not has_gone and is_available(clicked, control) { clicked.click(control) }
+      has_gone = has_gone or not clicked.is_visible(control)
+      wait(600ms)
+      key = ["f", "j", "k", "space", "z", "left"][dice.below(6)]
+      for tab in [keyed, clicked] { tab.press(key) }
+      has_gone = has_gone or not clicked.is_visible(control)
+      expect keyed.screen() == clicked.screen() and filled_steps(keyed) == filled_steps(clicked)
+    }
+  }
+}
+
+test "Enter works no control that only a mouse has chosen, except to repeat the main button" {
+  set_time_limit(120s)
+  tab = open_tab("/")
+  make_one_note_loop(tab)
+  control = each("Later", "Band", "Start over", "Pause")
+  tab.click(control)
+  wait(1s)
+  (screen, steps) = (tab.screen(), filled_steps(tab))
+  tab.press("enter")
+  expect if control == "Pause" { tab.is_visible("Pause") } else { tab.screen() == screen }
+  expect filled_steps(tab) == steps
+  tab.right_click("Clear")
+  tab.press("enter")
+  expect filled_steps(tab) == steps
+}
+
+test "Enter works Clear again once there's something to clear" {
+  tab = open_tab("/")
+  make_one_note_loop(tab)
+  tab.press("z")
+  tab_to(tab, "Clear")
+  for _ in 0..2 {
+    tab.press("enter")
+    wait(1s)
+    expect filled_steps(tab).is_empty()
+    tab.press("f")
+    expect filled_steps(tab).size == 1 and tab.is_visible("Pause")
+  }
+}
