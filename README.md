@@ -9,6 +9,8 @@ It's written in Stet, whose pages are experimental. It has only been tried in Ch
 - **Q to P** play what hangs overhead, and **A to ;** what stands on the floor. A mouse, fingers or an assistive tool work too. For a beat, try D, F and J. Keys go by position, and are labeled as on a QWERTY keyboard.
 - **Any visible part of a drum** plays it, and so do its key and its name. So does a margin around it, where no other drum is drawn.
 - **Space** starts and pauses the song, which has seven choruses and lasts 2:20. The **Band** switch silences the backing, and leaving the tab pauses it.
+- **Tab** reaches the other controls. Space works one only if you've tabbed to it, and haven't since used it, a key of the loop's, a mouse or a finger. Otherwise Space does what the main button says.
+- **Enter** works the button that you've tabbed to, as often as you press it, and does nothing while that's unavailable or once it has gone. After a mouse or a finger has chosen a control, Enter does nothing, except that it repeats a click on the main button.
 - **Z** records a loop that you can play over, and **Backspace** undoes its latest layer. The **Left** and **Right** arrows slide it earlier and later. Pile on until the drummer needs every arm.
 - **Miss on purpose.** Dim drums are out of reach so far. Buds swell on the sockets that would have helped, so your misses decide the drummer's shape.
 - **Watch a demo** plays for you, by the same rules. **Take over** keeps the arms that it's grown.

@@ -6,6 +6,9 @@ main {
   color: var(--cream);
 }
 
+/* No key works a control that was only pointed at, so it has no ring. */
+.pointed :global(:focus-visible) { outline: none; }
+
 .scene { grid-area: 1 / 1; }
 .scene.recording { outline: 0.8vmin solid var(--red); outline-offset: -0.8vmin; }
 

@@ -82,14 +82,13 @@ fn use_loop_key(event: KeyEvent, act: fn()) {
   event.prevent_default()
   if event.repeat { return }
   act()
-
-  // Another control may have the focus, and would take Space for itself.
-  if not event.target_is_self { Window.focus("play") }
+  focus.give_space_back()
 }
 
 view Page() {
   <main
     class="dark"
+    class.pointed={not focus.takes_enter}
     on.keydown={handle_key(event)}
     on.focusin={focus.arrive(event.handle)}
     on.mousedown={focus.point(event)}

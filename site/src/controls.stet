@@ -1,6 +1,7 @@
 // The bar under the stage: how far the song has got, what's happening, and the buttons.
 import icons { Icon }
 import ./captions
+import ./focus
 import ./session
 import ./timeline { Credits, Timeline }
 
@@ -39,7 +40,10 @@ pub view Controls() {
         id="play"
         class="primary"
         aria-keyshortcuts="Space"
-        on.click={session.play_or_pause()}
+        on.click={
+          session.play_or_pause()
+          focus.allow_enter()
+        }
       >
         <Icon name={if session.is_playing { icons.pause } else { icons.play }}/>
         {play_label()}
@@ -61,17 +65,16 @@ fn play_label() -> Str {
 fn start_over() { session.start() }
 fn watch_demo() { session.start(as_demo: true) }
 
-// These move the focus on, so that Space does what its label says and doesn't repeat the click.
 fn switch_band(is_on: Bool) {
   session.set_band(is_on)
-  Window.focus("play")
+  focus.give_space_back()
 }
 
 view SideButton(icon: icons.Drawing, label: Str, on.press) {
   <button
     on.click={
       on.press()
-      Window.focus("play")
+      focus.give_space_back()
     }
   >
     <Icon name={icon}/>

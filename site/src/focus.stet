@@ -1,12 +1,17 @@
-// Whether Space goes to the control that has the focus. Having it isn't enough, since a browser
-// gives the focus to whatever a pointer goes down on, even if no click follows.
+// Which keys go to the control that has the focus. Having it isn't enough, since a browser gives it
+// to whatever a pointer goes down on, even if no click follows.
 import browser
+import ./session
+
+// A control takes Space only until it's used, and no key at all if it was only pointed at.
+type Standing = unused | used | pointed_at
 
 // The control that last took the focus. It takes it again each time the window comes to the front.
 var holder: Element? = none
+var standing = Standing.pointed_at
 
-// The keyboard has reached that control, and hasn't yet used it.
-pub var takes_space = false
+pub live takes_space = @standing == :unused
+pub live takes_enter = @standing != :pointed_at
 
 pub fn control_under(event: EventHandle) -> Element? {
   browser.event_of(event)?.target?.as<Element>()?.closest("button, label")
@@ -16,19 +21,36 @@ pub fn arrive(event: EventHandle) {
   control = control_under(event)
   if control == @holder { return }
   @holder = control
-  @takes_space = control is not none
+  @standing = if control is none { :pointed_at } else { :unused }
 }
 
 // This comes just before the browser moves the focus for a mouse or a tap.
 pub fn point(event: PointerEvent) {
   @holder = control_under(event.handle)
-  @takes_space = false
+  @standing = :pointed_at
 }
 
-pub fn give_space_back() { @takes_space = false }
+pub fn give_space_back() {
+  if @standing == :unused { @standing = :used }
+}
+
+// Enter may repeat the main button however that was worked, since it does no more than Space.
+pub fn allow_enter() {
+  if @holder?.get_attribute("id") == "play" { @standing = :used }
+}
 
 // Keeps the browser from working a control with a key that isn't meant for it.
 pub fn screen_key(event: KeyEvent) {
   if event.key == "Tab" and not (event.ctrl or event.meta or event.alt) { @holder = none }
-  if event.code == "Space" and not @takes_space { event.prevent_default() }
+  if (event.code == "Space" and not @takes_space) or (event.key == "Enter" and not @takes_enter) {
+    event.prevent_default()
+  }
+}
+
+// A button loses the focus while it's unavailable, as Clear does once it's been used.
+task return_to_holder {
+  run while session.can_change_loop
+
+  await next_draw()
+  if @standing == :used and @holder?.as<HTMLElement>() is some(control) { control.focus() }
 }

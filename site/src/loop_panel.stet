@@ -1,4 +1,5 @@
 // What's in the loop, and its controls.
+import ./focus
 import ./rules/looper { Direction, Slot, most_notes, slots }
 import ./session
 
@@ -26,7 +27,7 @@ pub view LoopPanel() {
         disabled={session.is_demo}
         on.change={
           session.set_recording(checked)
-          give_space_back()
+          focus.give_space_back()
         }
       />
       <span>"Record" <kbd aria-hidden="true">"Z"</kbd></span>
@@ -64,7 +65,7 @@ view LoopButton(label: Str, shortcut: Shortcut? = none, on.press, ...button) {
     disabled={not session.can_change_loop}
     on.click={
       on.press()
-      give_space_back()
+      focus.give_space_back()
     }
   >
     {label}
@@ -76,6 +77,3 @@ view LoopButton(label: Str, shortcut: Shortcut? = none, on.press, ...button) {
 fn move(direction: Direction) { session.move_loop(direction) }
 fn undo() { session.undo_layer() }
 fn clear() { session.clear_loop() }
-
-// A control that kept the focus would take Space for itself.
-fn give_space_back() { Window.focus("play") }
