@@ -48,3 +48,43 @@ test "the controls work while another finger is on the snare" {
   expect tab.texts(css(".score div")) == ["Hits 2", "Misses 0"]
   expect not tab.is_checked("Record") and filled_steps(tab) == [10]
 }
+
+test "each button does for one of two fingers what it does for a mouse" {
+  set_time_limit(240s)
+  var screens = List<(Text, List<Int>)>()
+  for with_fingers in [false, true] {
+    tab = open_phone()
+    if with_fingers { land_on(tab, css("#head"), finger: 1) }
+    controls = "Watch a demo, Pause, Resume, Take over, Record, Later, Earlier, Undo, Clear, Band"
+    for control in "{controls}, Start over".split_text(", ") {
+      if with_fingers { tap(tab, control) } else { tab.click(control) }
+      screens.push((tab.screen(), filled_steps(tab)))
+      wait(750ms)
+      tab.press("f")
+    }
+
+    tab.close()
+  }
+
+  expect screens[..11] == screens[11..]
+}
+
+test "a finger works only a button that was available as it landed" {
+  set_time_limit(120s)
+  tab = open_phone()
+  for key in ["z", "space"] { tab.press(key) }
+  wait(3s)
+  land_on(tab, "Clear")
+  tab.press("f")
+  tab.finger_up(finger: 2)
+  expect filled_steps(tab) == [9]
+}
+
+test "a finger doesn't work a button that has come under it since it landed" {
+  tab = open_phone()
+  land_on(tab, "Watch a demo")
+  tab.press("space")
+  tab.press("space")
+  tab.finger_up(finger: 2)
+  expect tab.is_visible("Resume")
+}

@@ -2,7 +2,9 @@
 // Fingers on the controls, among other fingers and on a busy page.
 import assert from "node:assert/strict"
 import { test } from "node:test"
-import { withPhone } from "./support/kit.mjs"
+import { setTimeout as sleep } from "node:timers/promises"
+import { dice } from "./support/dice.mjs"
+import { hidePointerOfClicks, withPhone } from "./support/kit.mjs"
 
 const isRecording = `document.querySelector(".loop input").checked`
 
@@ -14,4 +16,113 @@ test("Record takes a tap during which the kick is hit, and one in a stall", () =
     await page.perform([[0, () => page.stall(250)], ...page.tapAt(5, record)])
     assert.equal(await page.evaluate(isRecording), false)
     assert.equal(await pressed(), "d")
+  }))
+
+// This runs in the page.
+function readControls() {
+  return {
+    isRecording: document.querySelector(".loop input").checked,
+    hasBand: document.querySelector(".buttons input").checked,
+    step: [...document.querySelectorAll(".step")].findIndex(step => step.firstElementChild),
+  }
+}
+
+// Leaves the song paused, so that only fingers make a sound.
+async function recordOneNote(page, pressed) {
+  for (const key of "z ") await page.press(key)
+  await page.until(`document.querySelector(".step.playing")`)
+  for (const key of "f ") await page.press(key)
+  await pressed()
+}
+
+// What a finger can land on, and what it should do to the controls if it lifts there.
+const targets = [
+  { selector: ".loop input", work: state => (state.isRecording = !state.isRecording) },
+  { selector: ".loop label span", work: state => (state.isRecording = !state.isRecording) },
+  { selector: ".buttons label", work: state => (state.hasBand = !state.hasBand) },
+  { selector: ".earlier", work: state => (state.step = (state.step + 31) % 32) },
+  { selector: ".later", work: state => (state.step = (state.step + 1) % 32) },
+  { selector: "#drum-kick", drum: "d" },
+  { selector: "#drum-timbale", drum: ";" },
+  { selector: ".caption" },
+]
+
+for (const saysPointer of [true, false]) {
+  const browser = saysPointer ? "says" : "doesn't say"
+
+  test(`each finger does just its own job, in a browser that ${browser} whose click it is`, () =>
+    withPhone(async (page, pressed) => {
+      if (!saysPointer) await page.evaluate(`(${hidePointerOfClicks})()`)
+      await recordOneNote(page, pressed)
+      const elsewhere = await Promise.all([".clear", "#drum-snare"].map(name => page.middleOf(name)))
+      const places = await Promise.all(targets.map(({ selector }) => page.middleOf(selector)))
+      const expected = await page.evaluate(`(${readControls})()`)
+      const { below, oneOf } = dice(2)
+      for (let round = 0; round < 35; round++) {
+        const stall = oneOf([0, 0, 250, 700])
+        const steps = [[0, () => page.stall(stall)]]
+        let drums = ""
+        let time = 5
+        for (let id = 0, fingers = 1 + below(4); id < fingers; id++) {
+          const [finger, index, away] = [page.finger(id), below(targets.length), oneOf(elsewhere)]
+          const place = places[index]
+          const path = oneOf([[], [], [], [{ ...place, x: place.x + 18 }], [away], [away, place]])
+          steps.push([time, () => finger.land(place)], [time + oneOf([50, 50, 200, 650]), finger.lift])
+          path.forEach((point, move) => steps.push([time + 10 + move * 20, () => finger.slide(point)]))
+          if (path.at(-1) !== away) targets[index].work?.(expected)
+          drums += targets[index].drum ?? ""
+          time += oneOf([15, 70, 220])
+        }
+
+        await page.perform(steps)
+        const what = `round ${round}, with a stall of ${stall} ms`
+        assert.deepEqual(await page.evaluate(`(${readControls})()`), expected, what)
+        assert.equal(await pressed(), drums, what)
+      }
+    }))
+}
+
+test("a mouse, a key or an assistive tool works a control just after a finger has drummed", () =>
+  withPhone(async page => {
+    const [record, kick, head] = await Promise.all(
+      [".loop input", "#drum-kick", "#head"].map(selector => page.middleOf(selector)),
+    )
+    const tool = () => page.evaluate(`document.querySelector(".loop input").click()`)
+    const key = () => page.evaluate(`document.querySelector("#play").focus();
+      document.querySelector(".loop input").focus()`).then(() => page.press(" "))
+    let expected = false
+    for (const work of [() => page.click(record), key, tool]) {
+      const finger = page.finger(0)
+      await finger.land(kick)
+      await finger.slide(head)
+      for (const before of [() => {}, finger.lift]) {
+        await before()
+        await work()
+        assert.equal(await page.evaluate(isRecording), (expected = !expected))
+      }
+    }
+  }))
+
+test("a double tap doesn't work the control that takes the first one's place, even in a stall", () =>
+  withPhone(async page => {
+    await page.resize(390, 664, 1)
+    const labels = `[...document.querySelectorAll(".buttons button")].map(button => button.innerText)`
+    for (const [gap, stall] of [[120, 0], [120, 900], [700, 1200]]) {
+      await page.evaluate("location.reload()")
+      await sleep(1000)
+      await page.until(`document.querySelector("#stage")`)
+      await page.tap(await page.middleOf(".buttons button"))
+      await sleep(700)
+
+      // Start over comes here next, and would end the pause.
+      await page.press(" ")
+      const place = await page.middleOf(".buttons button")
+      const taps = [5, 5 + gap].flatMap(time => page.tapAt(time, place))
+      await page.perform([[0, () => page.stall(stall)], ...taps])
+      const what = `${gap} ms apart, with a stall of ${stall} ms`
+      assert.deepEqual(await page.evaluate(labels), ["Start over", "Resume"], what)
+      await sleep(700)
+      await page.perform(page.tapAt(0, place))
+      assert.deepEqual(await page.evaluate(labels), ["Start over", "Pause"])
+    }
   }))
