@@ -11,6 +11,7 @@ It's written in Stet, whose pages are experimental. It has only been tried in Ch
 - **Space** starts and pauses the song, which has seven choruses and lasts 2:20. The **Band** switch silences the backing, and leaving the tab pauses it.
 - **Tab** reaches the other controls. Space works one only if you've tabbed to it, and haven't since used it, a key of the loop's, a mouse or a finger. Otherwise Space does what the main button says.
 - **Enter** works the button that you've tabbed to, as often as you press it, and does nothing while that's unavailable or once it has gone. After a mouse or a finger has chosen a control, Enter does nothing, except that it repeats a click on the main button.
+- **A finger works a control** if it lands on it while it's available and lifts on it, whatever other fingers are doing. For half a second after a tap, a finger doesn't work another control that has taken that one's place. No finger scrolls or zooms the page, since the browser would then keep the other fingers from it.
 - **Z** records a loop that you can play over, and **Backspace** undoes its latest layer. The **Left** and **Right** arrows slide it earlier and later. Pile on until the drummer needs every arm.
 - **Miss on purpose.** Dim drums are out of reach so far. Buds swell on the sockets that would have helped, so your misses decide the drummer's shape.
 - **Watch a demo** plays for you, by the same rules. **Take over** keeps the arms that it's grown.

@@ -4,7 +4,13 @@ main {
   height: 100dvh;
   background: var(--ink);
   color: var(--cream);
+
+  /* Once a browser takes one finger for a scroll or a zoom, the page hears no more of the others. */
+  touch-action: none;
 }
+
+/* A long touch would select a control's words, and never be heard to lift. */
+main :global(:is(button, label)) { user-select: none; -webkit-user-select: none; }
 
 /* No key works a control that was only pointed at, so it has no ring. */
 .pointed :global(:focus-visible) { outline: none; }

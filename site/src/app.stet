@@ -10,6 +10,7 @@ import ./rules/looper { Looper }
 import ./rules/show { Show }
 import ./session
 import ./stage { Stage }
+import ./taps
 
 with Speaker = WebSpeaker {}
 
@@ -95,12 +96,17 @@ view Page() {
     on.pointerdown={
       focus.give_space_back()
       fingers.land(event)
+      taps.land(event)
       pointers.ask_for_tap_if_asleep(event)
     }
     on.pointerup={
       fingers.lift(event)
+      taps.forget(event)
       Speaker.wake()
     }
+    on.pointercancel={taps.forget(event)}
+    // When it's busy, Chromium may take a sliding finger for a scroll in spite of app.css.
+    on.touchmove={event.prevent_default()}
   >
     <header>
       <h1>"One " <span>"More "</span> <span>"Arm"</span></h1>

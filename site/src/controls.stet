@@ -3,6 +3,7 @@ import icons { Icon }
 import ./captions
 import ./focus
 import ./session
+import ./taps
 import ./timeline { Credits, Timeline }
 
 pub view Controls() {
@@ -19,7 +20,11 @@ pub view Controls() {
       <p>{@caption.detail}</p>
     </div>
     <div class="buttons">
-      <label>
+      <label
+        role="presentation"
+        on.pointerup={if taps.take_lift(event) { switch_band(not session.has_band) }}
+        on.click={_ = taps.take_click(event)}
+      >
         <input
           type="checkbox"
           role="switch"
@@ -40,8 +45,9 @@ pub view Controls() {
         id="play"
         class="primary"
         aria-keyshortcuts="Space"
+        on.pointerup={if taps.take_lift(event) { session.play_or_pause() }}
         on.click={
-          session.play_or_pause()
+          if taps.take_click(event) { session.play_or_pause() }
           focus.allow_enter()
         }
       >
@@ -72,8 +78,9 @@ fn switch_band(is_on: Bool) {
 
 view SideButton(icon: icons.Drawing, label: Str, on.press) {
   <button
+    on.pointerup={if taps.take_lift(event) { on.press() }}
     on.click={
-      on.press()
+      if taps.take_click(event) { on.press() }
       focus.give_space_back()
     }
   >

@@ -39,9 +39,6 @@ label, button {
   white-space: nowrap;
 }
 
-/* Two quick taps are two moves, and not a zoom. */
-.earlier, .later { touch-action: manipulation; }
-
 label span { display: flex; align-items: center; gap: 0.4rem; }
 label:has(:disabled) span { opacity: 0.5; }
 :is(label:has(:enabled), button:enabled):hover { filter: brightness(1.15); }

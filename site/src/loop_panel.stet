@@ -2,6 +2,7 @@
 import ./focus
 import ./rules/looper { Direction, Slot, most_notes, slots }
 import ./session
+import ./taps
 
 pub view LoopPanel() {
   live notes = session.looper.notes.size
@@ -18,7 +19,13 @@ pub view LoopPanel() {
     <LoopButton class="earlier" label="Earlier" shortcut={:left} on.press={move(:earlier)}/>
     <Steps/>
     <LoopButton class="later" label="Later" shortcut={:right} on.press={move(:later)}/>
-    <label>
+    <label
+      role="presentation"
+      on.pointerup={
+        if taps.take_lift(event) { session.set_recording(not session.looper.is_recording) }
+      }
+      on.click={_ = taps.take_click(event)}
+    >
       <input
         type="checkbox"
         role="switch"
@@ -63,8 +70,9 @@ view LoopButton(label: Str, shortcut: Shortcut? = none, on.press, ...button) {
     ...
     aria-keyshortcuts={shortcut?.spoken}
     disabled={not session.can_change_loop}
+    on.pointerup={if taps.take_lift(event) { on.press() }}
     on.click={
-      on.press()
+      if taps.take_click(event) { on.press() }
       focus.give_space_back()
     }
   >

@@ -9,7 +9,6 @@ svg {
   stroke-linejoin: round;
   font-weight: 800;
   text-anchor: middle;
-  touch-action: none;
   user-select: none;
   -webkit-user-select: none;
   -webkit-tap-highlight-color: transparent;

@@ -1,7 +1,7 @@
 #!/usr/bin/env node
 // Fingers on the controls, among other fingers and on a busy page.
 import assert from "node:assert/strict"
-import { test } from "node:test"
+import { describe, test } from "node:test"
 import { setTimeout as sleep } from "node:timers/promises"
 import { dice } from "./support/dice.mjs"
 import { hidePointerOfClicks, withPhone } from "./support/kit.mjs"
@@ -47,40 +47,42 @@ const targets = [
   { selector: ".caption" },
 ]
 
-for (const saysPointer of [true, false]) {
-  const browser = saysPointer ? "says" : "doesn't say"
+describe("random fingers", { concurrency: true }, () => {
+  for (const saysPointer of [true, false]) {
+    const browser = saysPointer ? "says" : "doesn't say"
 
-  test(`each finger does just its own job, in a browser that ${browser} whose click it is`, () =>
-    withPhone(async (page, pressed) => {
-      if (!saysPointer) await page.evaluate(`(${hidePointerOfClicks})()`)
-      await recordOneNote(page, pressed)
-      const elsewhere = await Promise.all([".clear", "#drum-snare"].map(name => page.middleOf(name)))
-      const places = await Promise.all(targets.map(({ selector }) => page.middleOf(selector)))
-      const expected = await page.evaluate(`(${readControls})()`)
-      const { below, oneOf } = dice(2)
-      for (let round = 0; round < 35; round++) {
-        const stall = oneOf([0, 0, 250, 700])
-        const steps = [[0, () => page.stall(stall)]]
-        let drums = ""
-        let time = 5
-        for (let id = 0, fingers = 1 + below(4); id < fingers; id++) {
-          const [finger, index, away] = [page.finger(id), below(targets.length), oneOf(elsewhere)]
-          const place = places[index]
-          const path = oneOf([[], [], [], [{ ...place, x: place.x + 18 }], [away], [away, place]])
-          steps.push([time, () => finger.land(place)], [time + oneOf([50, 50, 200, 650]), finger.lift])
-          path.forEach((point, move) => steps.push([time + 10 + move * 20, () => finger.slide(point)]))
-          if (path.at(-1) !== away) targets[index].work?.(expected)
-          drums += targets[index].drum ?? ""
-          time += oneOf([15, 70, 220])
+    test(`each finger does just its own job, in a browser that ${browser} whose click it is`, () =>
+      withPhone(async (page, pressed) => {
+        if (!saysPointer) await page.evaluate(`(${hidePointerOfClicks})()`)
+        await recordOneNote(page, pressed)
+        const elsewhere = await Promise.all([".clear", "#drum-snare"].map(name => page.middleOf(name)))
+        const places = await Promise.all(targets.map(({ selector }) => page.middleOf(selector)))
+        const expected = await page.evaluate(`(${readControls})()`)
+        const { below, oneOf } = dice(2)
+        for (let round = 0; round < 35; round++) {
+          const stall = oneOf([0, 0, 250, 700])
+          const steps = [[0, () => page.stall(stall)]]
+          let drums = ""
+          let time = 5
+          for (let id = 0, fingers = 1 + below(4); id < fingers; id++) {
+            const [finger, index, away] = [page.finger(id), below(targets.length), oneOf(elsewhere)]
+            const place = places[index]
+            const path = oneOf([[], [], [], [{ ...place, x: place.x + 18 }], [away], [away, place]])
+            steps.push([time, () => finger.land(place)], [time + oneOf([50, 50, 200, 650]), finger.lift])
+            path.forEach((point, move) => steps.push([time + 10 + move * 20, () => finger.slide(point)]))
+            if (path.at(-1) !== away) targets[index].work?.(expected)
+            drums += targets[index].drum ?? ""
+            time += oneOf([15, 70, 220])
+          }
+
+          await page.perform(steps)
+          const what = `round ${round}, with a stall of ${stall} ms`
+          assert.deepEqual(await page.evaluate(`(${readControls})()`), expected, what)
+          assert.equal(await pressed(), drums, what)
         }
-
-        await page.perform(steps)
-        const what = `round ${round}, with a stall of ${stall} ms`
-        assert.deepEqual(await page.evaluate(`(${readControls})()`), expected, what)
-        assert.equal(await pressed(), drums, what)
-      }
-    }))
-}
+      }))
+  }
+})
 
 test("a mouse, a key or an assistive tool works a control just after a finger has drummed", () =>
   withPhone(async page => {
@@ -126,3 +128,41 @@ test("a double tap doesn't work the control that takes the first one's place, ev
       assert.deepEqual(await page.evaluate(labels), ["Start over", "Pause"])
     }
   }))
+
+test("a broad finger works a control that it lands just beside, but never from a drum", () =>
+  withPhone(async (page, pressed) => {
+    await recordOneNote(page, pressed)
+    const broad = { radiusX: 25, radiusY: 25 }
+    const play = await page.evaluate(`document.querySelector("#play").getBoundingClientRect().toJSON()`)
+    for (const label of ["Pause", "Resume"]) {
+      await page.perform(page.tapAt(0, { x: play.right + 3, y: play.top + 20, ...broad }))
+      assert.equal(await page.evaluate(`document.querySelector("#play").innerText`), label)
+    }
+
+    const before = await page.evaluate(`(${readControls})()`)
+    for (const [width, height] of [[568, 320], [520, 560]]) {
+      await page.resize(width, height, 1)
+      await pressed()
+      const points = await page.evaluate(`(${drumsNearControls})()`)
+      assert(points.length > 0)
+      for (const point of points) await page.tap({ ...point, ...broad })
+      assert.equal((await pressed()).length, points.length)
+      assert.deepEqual(await page.evaluate(`(${readControls})()`), before)
+    }
+  }))
+
+// This runs in the page. For each control, it finds the nearest point that plays a drum.
+function drumsNearControls() {
+  const points = []
+  for (let y = 0; y < innerHeight; y += 2) {
+    for (let x = 0; x < innerWidth; x += 2) {
+      if (document.elementFromPoint(x, y).closest("[data-drum]")) points.push({ x, y })
+    }
+  }
+
+  return [...document.querySelectorAll("button, label")].map(control => {
+    const { left, right, top, bottom } = control.getBoundingClientRect()
+    const gap = ({ x, y }) => Math.hypot(Math.max(left - x, 0, x - right), Math.max(top - y, 0, y - bottom))
+    return points.reduce((nearest, point) => (gap(point) < gap(nearest) ? point : nearest))
+  })
+}

@@ -1,0 +1,74 @@
+// When a finger works a control. A browser sends a click only for a finger that's alone, so this
+// follows each one from its landing to its lift, and leaves only the other clicks to the browser.
+import browser
+import ./fingers { is_finger }
+import ./focus { control_under }
+
+const double_tap_ms = 500
+
+// A finger that has moved less than this many pixels hasn't slid.
+const wobble = 10.0
+
+data Landing { control: Element, x: F64, y: F64 }
+
+// `place` is where the control was before it was worked.
+data Tap { control: Element, place: DOMRect, lifted_at: F64, handled_at: MonotonicTime }
+
+// The fingers that are down on a control, by their ids.
+var landings = Map<Int, Landing>()
+var latest_tap: Tap? = none
+
+// These two hear the whole page.
+pub fn land(event: PointerEvent) {
+  if not is_finger(event) or event.button != 0 { return }
+  control = control_under(event.handle) else return
+  if not is_available(control) or has_just_taken_place(control, event) { return }
+  @landings[event.id] = Landing { control, x: event.client_x, y: event.client_y }
+}
+
+pub fn forget(event: PointerEvent) { _ = @landings.swap_remove(event.id) }
+
+// Each control hears these two. This returns whether the lift works the control.
+pub fn take_lift(event: PointerEvent) -> Bool {
+  landing = @landings.get(event.id) else return false
+  control = landing.control
+  place = control.get_bounding_client_rect()
+  if control_under(event.handle) != control or not is_available(control) { return false }
+  if not lifts_on(place, landing, event) { return false }
+  @latest_tap = Tap { control, place, lifted_at: event.time_stamp, handled_at: Clock.monotonic() }
+  true
+}
+
+// This returns whether the click works the control. A finger's doesn't, even on a switch.
+pub fn take_click(event: PointerEvent) -> Bool {
+  is_spent = fingers.take_own_click(event)
+  if is_spent { event.prevent_default() }
+  not is_spent
+}
+
+fn is_available(control: Element) -> Bool { not control.matches(":disabled, :has(:disabled)") }
+
+// A browser gives a control a broad finger that lands just beside it.
+fn lifts_on(place: DOMRect, landing: Landing, lift: PointerEvent) -> Bool {
+  is_still = max((lift.client_x - landing.x).abs(), (lift.client_y - landing.y).abs()) < wobble
+  holds(place, lift.client_x, lift.client_y)
+    or (is_still and not holds(place, landing.x, landing.y))
+}
+
+fn holds(place: DOMRect, x: F64, y: F64) -> Bool {
+  place.left <= x <= place.right and place.top <= y <= place.bottom
+}
+
+// Stet drops the second click of a double tap like this, but knows nothing of a lift. A stall may
+// part the two taps, or keep the first one's work from being seen, so both times count.
+fn has_just_taken_place(control: Element, landing: PointerEvent) -> Bool {
+  first = @latest_tap else return false
+  is_soon = landing.time_stamp - first.lifted_at < F64(double_tap_ms)
+    or Clock.monotonic() - first.handled_at < Duration.from_ms(double_tap_ms)
+  is_soon and control != first.control and overlap(control.get_bounding_client_rect(), first.place)
+}
+
+fn overlap(one: DOMRect, other: DOMRect) -> Bool {
+  max(one.left, other.left) < min(one.right, other.right)
+    and max(one.top, other.top) < min(one.bottom, other.bottom)
+}
