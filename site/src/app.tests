@@ -260,3 +260,19 @@ test "a full loop plays through the song, and its large counts fit" {
 
   expect tab.texts(css("#loop-size")) == ["Loop: 256 notes"] and heard().size == 28 * 256
 }
+
+// Returns whether the words are shown.
+fn expect_turn_hint_clear(tab: BrowserTab, width: Int, height: Int) -> ignorable Bool {
+  tab.resize(width, height)
+  if not tab.is_visible("Turn sideways for bigger drums.") { return false }
+  words = tab.bounding_box(css(".turn-hint"))
+  expect not tab.bounding_boxes(css(".piece, .margin, button, label"))
+    .any(box => box.overlaps(words))
+  true
+}
+
+test "the words about turning sideways are clear of the drums, or left out" {
+  tab = open_tab("/")
+  for (width, height) in [(520, 560), (320, 454)] { expect_turn_hint_clear(tab, width, height) }
+  expect expect_turn_hint_clear(tab, 390, 664)
+}
