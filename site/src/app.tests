@@ -226,10 +226,7 @@ test "the loop's panel covers no drum, and leaves the kit nine tenths of its siz
     kit = kit_in(tab, width, height)
     expect min(kit.width, kit.height * 1120.0 / 675.0) >= 0.9 * earlier_width
     drums = tab.bounding_boxes(css(".piece"))
-
-    // In a nearly square window, "Turn sideways" has always lain over the drums.
-    covers = if width == 520 { ".loop, h1, .score" } else { ".loop, h1, .score, .turn-hint" }
-    for cover in tab.bounding_boxes(css(covers)) {
+    for cover in tab.bounding_boxes(css(".loop, h1, .score, .turn-hint")) {
       expect not drums.any(drum => drum.overlaps(cover))
     }
 
@@ -275,4 +272,17 @@ test "the words about turning sideways are clear of the drums, or left out" {
   tab = open_tab("/")
   for (width, height) in [(520, 560), (320, 454)] { expect_turn_hint_clear(tab, width, height) }
   expect expect_turn_hint_clear(tab, 390, 664)
+}
+
+test "in any upright window those words are clear, and they're shown wherever there's room" {
+  set_time_limit(240s)
+  tab = open_tab("/")
+  for width in 240..=600 by 60 {
+    for height in width..=width + 360 by 20 {
+      if expect_turn_hint_clear(tab, width, height) or width < 300 { continue }
+      stage = tab.bounding_box(css("#stage"))
+      floor = stage.y + stage.height
+      expect tab.bounding_boxes(css(".piece")).any(drum => drum.y + drum.height > floor - 40.0)
+    }
+  }
 }
