@@ -61,19 +61,17 @@ h1 span + span { color: var(--pink); font-size: 1.3em; }
   font-weight: 800;
 }
 
-.turn-hint {
-  display: none;
-  grid-area: 1 / 1;
-  place-self: end center;
-  margin: 0.8rem;
-  color: var(--lilac);
-  pointer-events: none;
-}
+.over-stage { grid-area: 1 / 1; display: grid; container-type: size; pointer-events: none; }
+.turn-hint { display: none; place-self: end center; margin: 0.8rem 0; color: var(--lilac); white-space: nowrap; }
 
 @media (orientation: portrait) and (max-width: 600px) {
   h1 { font-size: 3.8vh; }
   header { padding: 1.2rem; }
-  .turn-hint { display: block; }
+
+  /* The drums go down to 27.5vw below the stage's middle, and the words take 2.1rem under that. */
+  @container (min-height: calc(2 * (27.5vw + 2.1rem))) and (min-width: 15rem) {
+    .turn-hint { display: block; }
+  }
 }
 
 /* On a short phone the title would cover the cymbals. */

@@ -126,7 +126,7 @@ view Page() {
     <div class="wake-hint" role="status">
       if pointers.needs_tap { <p>"Tap to wake the kit"</p> }
     </div>
-    <p class="turn-hint">"Turn sideways for bigger drums."</p>
+    <div class="over-stage"><p class="turn-hint">"Turn sideways for bigger drums."</p></div>
     <LoopPanel/>
     <Controls/>
   </main>
