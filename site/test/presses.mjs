@@ -3,7 +3,7 @@
 import assert from "node:assert/strict"
 import { test } from "node:test"
 import { setTimeout as sleep } from "node:timers/promises"
-import { withKit } from "./support/kit.mjs"
+import { recordOneNote, withKit } from "./support/kit.mjs"
 
 test("each gesture makes just its own presses, whichever came before it", () =>
   withKit(async (page, pressed) => {
@@ -87,4 +87,42 @@ test("a click on the loop's panel presses no drum, and leaves Space to start and
     }
 
     assert.equal(await pressed(), "")
+  }))
+
+test("Space only resumes the song, whatever state the browser has left a control in", () =>
+  withKit(async page => {
+    await page.resize(1280, 800, 1)
+    await recordOneNote(page)
+    const [clear, head] = [await page.middleOf(".clear"), await page.middleOf("#head")]
+    const band = await page.middleOf(".buttons label")
+    const focusOn = selector => page.evaluate(`document.querySelector("${selector}").focus()`)
+    const read = `[...document.querySelectorAll("#play, #loop-size, input")]
+      .map(part => part.checked ?? part.innerText.split("\\n")[0]).reverse()`
+
+    // Each is what comes before Space, and what comes after it.
+    const situations = {
+      "the mouse is still down on Clear": [() => page.mouseDown(clear), () => page.mouseUp(head)],
+      "a finger is still down on Clear, which has the focus": [
+        async () => {
+          for (const selector of [".later", ".clear"]) await focusOn(selector)
+          await page.touch(clear)
+          await sleep(300)
+        },
+        () => page.cancelTouch(),
+      ],
+      "the window has come back to the front": [async () => {
+        await page.click(clear, { button: "right" })
+        await page.evaluate(`document.activeElement.blur()`)
+        await focusOn(".clear")
+      }],
+      "Band's words have been clicked twice": [() => page.click(band).then(() => page.click(band))],
+    }
+    for (const [name, [before, after]] of Object.entries(situations)) {
+      const [, ...rest] = await page.evaluate(read)
+      await before()
+      await page.press(" ")
+      await after?.()
+      assert.deepEqual(await page.evaluate(read), ["Pause", ...rest], name)
+      await page.press(" ")
+    }
   }))

@@ -4,7 +4,7 @@ import assert from "node:assert/strict"
 import { describe, test } from "node:test"
 import { setTimeout as sleep } from "node:timers/promises"
 import { dice } from "./support/dice.mjs"
-import { hidePointerOfClicks, withPhone } from "./support/kit.mjs"
+import { hidePointerOfClicks, recordOneNote, withPhone } from "./support/kit.mjs"
 
 const isRecording = `document.querySelector(".loop input").checked`
 
@@ -27,14 +27,6 @@ function readControls() {
   }
 }
 
-// Leaves the song paused, so that only fingers make a sound.
-async function recordOneNote(page, pressed) {
-  for (const key of "z ") await page.press(key)
-  await page.until(`document.querySelector(".step.playing")`)
-  for (const key of "f ") await page.press(key)
-  await pressed()
-}
-
 // What a finger can land on, and what it should do to the controls if it lifts there.
 const targets = [
   { selector: ".loop input", work: state => (state.isRecording = !state.isRecording) },
@@ -54,7 +46,8 @@ describe("random fingers", { concurrency: true }, () => {
     test(`each finger does just its own job, in a browser that ${browser} whose click it is`, () =>
       withPhone(async (page, pressed) => {
         if (!saysPointer) await page.evaluate(`(${hidePointerOfClicks})()`)
-        await recordOneNote(page, pressed)
+        await recordOneNote(page)
+        await pressed()
         const elsewhere = await Promise.all([".clear", "#drum-snare"].map(name => page.middleOf(name)))
         const places = await Promise.all(targets.map(({ selector }) => page.middleOf(selector)))
         const expected = await page.evaluate(`(${readControls})()`)
@@ -131,7 +124,7 @@ test("a double tap doesn't work the control that takes the first one's place, ev
 
 test("a broad finger works a control that it lands just beside, but never from a drum", () =>
   withPhone(async (page, pressed) => {
-    await recordOneNote(page, pressed)
+    await recordOneNote(page)
     const broad = { radiusX: 25, radiusY: 25 }
     const play = await page.evaluate(`document.querySelector("#play").getBoundingClientRect().toJSON()`)
     for (const label of ["Pause", "Resume"]) {

@@ -44,3 +44,10 @@ export function withPhone(steps) {
     await steps(page, pressed)
   }, { hasTouchScreen: true })
 }
+
+// Leaves the song paused, so that the loop makes no sound.
+export async function recordOneNote(page) {
+  for (const key of "z ") await page.press(key)
+  await page.until(`document.querySelector(".step.playing")`)
+  for (const key of "f ") await page.press(key)
+}
