@@ -60,6 +60,7 @@ task tend_sound {
 }
 
 fn handle_key(event: KeyEvent) {
+  focus.note_key(event)
   focus.screen_key(event)
   if event.ctrl or event.meta or event.alt { return }
   if Drum.for_key(event.code) is some(drum) {
@@ -91,6 +92,7 @@ view Page() {
     class="dark"
     class.pointed={not focus.takes_enter}
     on.keydown={handle_key(event)}
+    on.keyup={focus.screen_key(event)}
     on.focusin={focus.arrive(event.handle)}
     on.mousedown={focus.point(event)}
     on.pointerdown={

@@ -39,9 +39,14 @@ pub fn allow_enter() {
   if @holder?.get_attribute("id") == "play" { @standing = :used }
 }
 
-// Keeps the browser from working a control with a key that isn't meant for it.
-pub fn screen_key(event: KeyEvent) {
+// Whichever control Tab goes to is unused, even if it's the one that had the focus last.
+pub fn note_key(event: KeyEvent) {
   if event.key == "Tab" and not (event.ctrl or event.meta or event.alt) { @holder = none }
+}
+
+// Keeps the browser from working a control with a key that isn't meant for it. It would do that as
+// Space comes up too, if a pointer were holding the control down.
+pub fn screen_key(event: KeyEvent) {
   if (event.code == "Space" and not @takes_space) or (event.key == "Enter" and not @takes_enter) {
     event.prevent_default()
   }
