@@ -16,13 +16,17 @@ data Tap { control: Element, place: DOMRect, lifted_at: F64, handled_at: Monoton
 
 // The fingers that are down on a control, by their ids.
 var landings = Map<Int, Landing>()
-var latest_tap: Tap? = none
+var recent_taps: List<Tap> = []
 
 // These two hear the whole page.
 pub fn land(event: PointerEvent) {
+  forget(event)
   if not is_finger(event) or event.button != 0 { return }
   control = control_under(event.handle) else return
-  if not is_available(control) or has_just_taken_place(control, event) { return }
+  @recent_taps.retain(tap => could_be_doubled(tap, event))
+
+  // Stet drops the click of a double tap that finds another control, but knows nothing of a lift.
+  if not is_available(control) or @recent_taps.any(tap => has_taken_place(control, tap)) { return }
   @landings[event.id] = Landing { control, x: event.client_x, y: event.client_y }
 }
 
@@ -35,7 +39,13 @@ pub fn take_lift(event: PointerEvent) -> Bool {
   place = control.get_bounding_client_rect()
   if control_under(event.handle) != control or not is_available(control) { return false }
   if not lifts_on(place, landing, event) { return false }
-  @latest_tap = Tap { control, place, lifted_at: event.time_stamp, handled_at: Clock.monotonic() }
+  @recent_taps.push(Tap {
+    control,
+    place,
+    lifted_at: event.time_stamp,
+    handled_at: Clock.monotonic(),
+  })
+
   true
 }
 
@@ -59,16 +69,15 @@ fn holds(place: DOMRect, x: F64, y: F64) -> Bool {
   place.left <= x <= place.right and place.top <= y <= place.bottom
 }
 
-// Stet drops the second click of a double tap like this, but knows nothing of a lift. A stall may
-// part the two taps, or keep the first one's work from being seen, so both times count.
-fn has_just_taken_place(control: Element, landing: PointerEvent) -> Bool {
-  first = @latest_tap else return false
-  is_soon = landing.time_stamp - first.lifted_at < F64(double_tap_ms)
-    or Clock.monotonic() - first.handled_at < Duration.from_ms(double_tap_ms)
-  is_soon and control != first.control and overlap(control.get_bounding_client_rect(), first.place)
+// A stall may part two taps, or keep the first one's work from being seen, so both times count.
+fn could_be_doubled(tap: Tap, landing: PointerEvent) -> Bool {
+  landing.time_stamp - tap.lifted_at < F64(double_tap_ms)
+    or Clock.monotonic() - tap.handled_at < Duration.from_ms(double_tap_ms)
 }
 
-fn overlap(one: DOMRect, other: DOMRect) -> Bool {
-  max(one.left, other.left) < min(one.right, other.right)
-    and max(one.top, other.top) < min(one.bottom, other.bottom)
+fn has_taken_place(control: Element, tap: Tap) -> Bool {
+  (now, then) = (control.get_bounding_client_rect(), tap.place)
+  control != tap.control
+    and max(now.left, then.left) < min(now.right, then.right)
+    and max(now.top, then.top) < min(now.bottom, then.bottom)
 }

@@ -88,3 +88,15 @@ test "a finger doesn't work a button that has come under it since it landed" {
   tab.finger_up(finger: 2)
   expect tab.is_visible("Resume")
 }
+
+test "a double tap doesn't work the next control, though another is tapped between its halves" {
+  tab = open_phone(390, 664)
+  tap(tab, "Watch a demo")
+  wait(1s)
+  tap(tab, "Pause")
+  for control in ["Take over", "Record", "Start over"] { tap(tab, control) }
+  expect tab.is_visible("Resume") and tab.is_checked("Record")
+  wait(500ms)
+  tap(tab, "Start over")
+  expect tab.is_visible("Pause")
+}
