@@ -34,7 +34,7 @@ The loop is two bars of sixteenths: 32 steps, 4 seconds. It starts with each ver
 - **Each note is played as a press,** beginning the next time round, so an early press is never echoed. It needs a free hand, may click, counts, and is studied for the next arm. A step's notes go in the order they were written.
 - **Undo (Backspace)** removes the latest layer that has any notes. A layer is all that's written between switching Record on and off, even across a pause or Start over. **Clear** empties the loop for good. Neither changes Record, or takes back anything that's been played.
 - **Earlier (Left)** and **Later (Right)** move every note, in every layer, by one step, and wrap round at the ends. They act at once, whether the song is playing, paused or stopped, and make no sound. A move leaves Record and its layer as they are, and Undo doesn't take it back. Both are unavailable whenever Undo is.
-- **A move never doubles a note or drops one.** Each note is still played exactly once each time round, beginning the time round after it was written. So in two cases the picture shows a note's new step at once, but you hear it there only from the next time round:
+- **A move never doubles a note or drops one.** Each note is still played exactly once each time round, beginning the time round after it was written. That wins over hearing the move at once, even though it can cost misses. So in two cases the picture shows a note's new step at once, but you hear it there only from the next time round:
   - A note that has already sounded this time round isn't played again, even if it's moved to a step that's still to come. So after Earlier takes a note from the first step to the last, that step is silent once.
   - A note that's still to come, and is moved to a step that has gone by, is played once more where it was last due. So after Later takes a note from the last step to the first, it's heard on both, once. Even one such move can crowd that step, with more than eight notes or one drum twice. Any that then click count as misses, and are studied for the next arm.
   - A note that a demo passed over in silence hasn't sounded, so after Take over it's heard at once if it's moved ahead.
@@ -78,7 +78,7 @@ The loop's notes are presses, so this rule and the next three cover them too.
 - **Proved:** a press asks the speaker for exactly one sound, and nothing else asks it for a drum. The song's steps make no presses, except the loop's and the demo's. The sound is the drum if a free hand can reach, and otherwise the click. Whenever the speaker picks a voice for that sound, it picks the matching one. When the mouse's main button or a finger is found to land on a drum, it makes one press, unless it's a finger and the speaker says that the sound is asleep. Then it makes none.
 - **Only tested:** which drum a pointer lands on, whether the sound is asleep, that a key or an assistive tool makes one press, that a pointer's own click makes no second one, even in a stall or on a slow device, that no other control makes any, and everything after the voice is picked. A recording of Web Audio's output shows that each of the twenty drums and the click is heard once, begins within 1 ms and speaks within 5. Other tests show that the samples are ready in advance, and that a first key, click or tap wakes the browser's audio.
 - **Not kept** if the browser is slow to wake the audio for a key, a mouse or an assistive tool. Only the last 80 ms of those presses are heard when it wakes, so that one hand's drums don't all sound at once, and that's only tested.
-- **Limits:** a press in the page's first moments may wait for its samples to be made. And where the page can't tell an assistive tool's click from a pointer's own, it takes it as the pointer's, so it does nothing. That may happen for half a second after a pointer lifts with no click that says whose it is. It always happens to a click that calls itself a finger's, once a finger has been on the page.
+- **Limits:** a press in the page's first moments may wait for its samples to be made. And where the page can't tell an assistive tool's click from a pointer's own, it takes it as the pointer's, so it plays no drum. One that's taken for a finger's works no control either. That may happen for half a second after a pointer lifts with no click that says whose it is. It always happens to a click that calls itself a finger's, once a finger has been on the page.
 - **Not checked:** the delay that the browser and the device add, whether it sounds good, and real assistive tools. The tests imitate their events.
 
 ### No hand hits two drums at once
@@ -100,10 +100,19 @@ The loop's notes are presses, so this rule and the next three cover them too.
 
 - **Proved:** the song is started only by the functions for Start over, Watch a demo and the main button, and the main button's never starts it during the song. The functions for Band, Take over, Record, Undo, Clear, Earlier and Later leave the show exactly as it was.
 - **Only tested:** that each control calls the right function, and that none puts in a fresh or an old show by itself. The tests use Band, Pause, Resume and leaving the tab with each number of arms, and Take over with three and with eight.
+- **Only tested too:** which control a finger, Space or Enter works, so that arms and notes go only to one that you chose. Random sessions try Space after clicks, slides and taps all over the page, Enter against a click on the same button, and up to four fingers at once through stalls.
+- **Limit:** Pause turns into Play again as the song ends. A key, a click or a lift that comes just too late to pause starts the song afresh.
 
 ### The rest
 
-The song's timing, the band, the demo and everything that's shown are only tested. That includes the sticks landing on their drums, the counts as they're printed, the words that ask for a tap, the captions, the loop's picture and the fit on a phone. In 19 windows, the loop's panel covers no drum and leaves the kit at least nine tenths of its earlier size. The list of drums that are out of reach is tested for all 210 sets of eight arms.
+The song's timing, the band, the demo and everything that's shown are only tested. That includes the sticks landing on their drums, the counts as they're printed, the words that ask for a tap, the captions, the loop's picture and the fit on a phone. In 19 windows, the loop's panel covers no drum and leaves the kit at least nine tenths of its earlier size. "Turn sideways for bigger drums." is shown only where there's room under the drums, which is tested in 133 upright windows. The list of drums that are out of reach is tested for all 210 sets of eight arms.
+
+## Other limits
+
+- **In forced colors,** as in Windows' high contrast, the loop's picture and the song's progress bars are blank.
+- **With larger text** set in the browser, the loop's panel can cover the counts on a phone on its side, and the caption can run into the timeline.
+- **In very short windows,** the loop's panel covers the counts below about 260 px high. At 320 by 454, the title and the counts lie over drums.
+- **The counts vary between runs,** even on a fast, idle machine, since each press is judged when the page handles it. Two runs of the demo had 117 and 133 misses.
 
 ## The code
 
@@ -116,6 +125,8 @@ It's all in site/src, apart from the scripts in site/test, which listen to the b
 | picture/ | The drawings, in SVG, and where an arm's joints are. |
 | session.stet | The page's state, its clock, and what a press does. |
 | pointers.stet | Which landings and clicks are presses, and when the page asks for a tap. |
+| fingers.stet, taps.stet | Which clicks are a finger's own, and when a finger works a control. |
+| focus.stet | Whether Space and Enter go to the control that has the focus. |
 | app.stet, stage.stet, controls.stet, loop_panel.stet | The views that put those together. loop_model.tests has the plain loop. |
 
 It uses Stet's look and icons. It leaves out widgets/shortcuts, since a drum goes by where its key is and not by its letter, and widgets/toasts and widgets/dialog, which would cover drums that are being played. It leaves out extra/undo too, since a layer's number on each note is all that Undo needs, and there's no redo. It has no tables, menus or tooltips.

@@ -1,8 +1,10 @@
 # Reviews
 
+The bugs below have been mended, and so have Enter twice, the lost taps on the loop's panel and "Turn sideways". The other points stay as they are, and README.md gives them.
+
 ## 2027-01-08, at 75a7fa1
 
-This looked where the review below didn't. Its bug hasn't been mended yet.
+This looked where the review below didn't.
 
 ### Bug 1: when the page is busy, one tap makes two presses
 
