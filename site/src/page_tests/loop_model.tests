@@ -2,9 +2,9 @@
 // by the song's time in milliseconds, and is compared with the page over random sessions.
 import random
 import test_tabs { BrowserTab, css, open_tab, wait }
-import ./audio/speaker { Speaker }
-import ./helpers { SilentSpeaker, heard }
-import ./rules/kit { Drum }
+import ../audio/speaker { Speaker }
+import ./support/helpers { SilentSpeaker, heard }
+import ../rules/kit { Drum }
 
 with test_tabs, Speaker = SilentSpeaker {}
 

@@ -1,7 +1,7 @@
 import random
 import test_tabs { BoundingBox, BrowserTab, css, open_tab, wait }
-import ./audio/speaker { Speaker }
-import ./helpers { SilentSpeaker, filled_steps, make_one_note_loop }
+import ../audio/speaker { Speaker }
+import ./support/helpers { SilentSpeaker, filled_steps, make_one_note_loop }
 
 with test_tabs, Speaker = SilentSpeaker {}
 

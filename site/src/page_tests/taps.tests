@@ -1,6 +1,6 @@
 import test_tabs { BrowserTab, css, open_blank_tab, wait }
-import ./audio/speaker { Speaker }
-import ./helpers { SilentSpeaker, filled_steps, heard }
+import ../audio/speaker { Speaker }
+import ./support/helpers { SilentSpeaker, filled_steps, heard }
 
 with test_tabs, Speaker = SilentSpeaker {}
 

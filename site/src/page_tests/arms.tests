@@ -1,13 +1,11 @@
+// Where the arms grow, and what takes them away.
 import test_tabs { BrowserTab, css, open_tab, wait }
-import ./audio/band
-import ./audio/speaker { Speaker }
-import ./helpers { SilentSpeaker, grow_eight_arms, heard, play_slowly, start_song }
-import ./rules/song
+import ../audio/speaker { Speaker }
+import ./support/helpers {
+  SilentSpeaker, caption_of, grow_eight_arms, heard, play_slowly, score_of, start_song,
+}
 
 with test_tabs, Speaker = SilentSpeaker {}
-
-fn caption_of(tab: BrowserTab) -> List<Text> { tab.texts(css(".caption > *")) }
-fn score_of(tab: BrowserTab) -> List<Text> { tab.texts(css(".score div")) }
 
 test "the chorus's misses are studied, and the new arm can play what was missed" {
   tab = start_song()
@@ -56,30 +54,6 @@ test "the warm-up's misses are forgotten, and an arm grows even with none" {
   wait(20_100ms)
   expect score_of(tab) == ["Hits 0", "Misses 0"] and tab.count(css(".arm")) == 3
   expect caption_of(tab)[1].starts_with("There were no misses to rescue")
-}
-
-test "Space pauses the song, and resumes it where it was" {
-  tab = start_song()
-  wait(5010ms)
-  tab.press("space")
-  wait(1m)
-  expect caption_of(tab)[0] == "Paused"
-  expect tab.attribute(css(".pass:first-child div"), "style") == "width: 25%;"
-  play_slowly(tab, "q")
-  expect score_of(tab) == ["Hits 0", "Misses 1"]
-  tab.press("space")
-  wait(4900ms)
-  expect caption_of(tab)[0] == "Verse 1"
-  wait(200ms)
-  expect caption_of(tab)[0] == "Chorus 1"
-}
-
-test "leaving the tab pauses the song" {
-  tab = start_song()
-  tab.hide()
-  wait(1m)
-  tab.show()
-  expect tab.is_visible("Resume") and tab.count(css(".arm")) == 2
 }
 
 test "starting over takes the new arms away, and Space then pauses" {
@@ -205,121 +179,4 @@ test "eight arms are told which drums they can't reach" {
   }
 
   expect caption_of(tab) == ["Verse 7", "All eight arms are flying. {ending}"]
-}
-
-fn band_pitches() -> List<Int> { Speaker.accompany.calls.map(call => call.args.note.pitch) }
-
-test "the band counts in and plays a step ahead, but never touches a drum" {
-  _ = start_song()
-  wait(1900ms)
-  expect band_pitches() == [83, 76, 76, 76, 40]
-  expect Speaker.accompany.calls.map(call => call.args.delay_ms) == [0, 125, 125, 125, 125]
-  wait(30s)
-  expect heard().is_empty()
-}
-
-test "the band is quiet while it's switched off or paused" {
-  tab = start_song()
-  tab.click("Band")
-  wait(21s)
-  expect band_pitches() == [83] and tab.count(css(".arm")) == 3
-  tab.click("Band")
-  wait(1s)
-  tab.press("space")
-  played = band_pitches().size
-  wait(5s)
-  expect played > 1 and band_pitches().size == played and tab.is_checked("Band")
-}
-
-test "the count-in has four beats, though it's paused around the second" {
-  tab = start_song()
-  for playing in [420ms, 180ms] {
-    wait(playing)
-    tab.press("space")
-    wait(1s)
-    tab.press("space")
-  }
-
-  wait(1100ms)
-  expect band_pitches() == [83, 76, 76, 76]
-}
-
-test "the band plays each note of its tune once, however it's paused" {
-  (playing, paused) = (each(0ms, 60ms, 124ms, 125ms, 190ms, 255ms), each(0ms, 200ms))
-  tab = start_song()
-  wait(1900ms)
-  for turn in 0..12 {
-    wait(if turn % 2 == 0 { playing } else { paused })
-    tab.press("space")
-  }
-
-  wait(1s)
-  played = Speaker.accompany.calls.map(call => call.args.note)
-  tune = List.filled_by(48, step => song.position(song.Step(step))).flat_map(band.notes_at)
-  expect played.size >= 10 and played == tune[..played.size]
-}
-
-test "the demo drums and misses as a person would, until they take over its arms" {
-  tab = open_tab("/")
-  tab.set_frame_rate(4)
-  tab.click("Watch a demo")
-  wait(2510ms)
-  expect heard() == [:hit(:kick), :hit(:hi_hat), :hit(:hi_hat), :hit(:snare), :hit(:hi_hat)]
-
-  // Someone who joins in shares the demo's hands, and both are busy just now.
-  tab.press("g")
-  expect heard().last() == :click(:high_tom)
-  wait(18s)
-  expect caption_of(tab)
-    == ["One more arm, at the left ribs!", "It would have rescued 13 of 13 misses."]
-
-  tab.click("Take over")
-  sounds = heard().size
-  wait(5s)
-  expect heard().size == sounds and tab.count(css(".arm")) == 3 and tab.is_visible("Pause")
-}
-
-test "starting over ends the demo" {
-  tab = open_tab("/")
-  tab.click("Watch a demo")
-  tab.click("Start over")
-  wait(3s)
-  expect heard().is_empty()
-}
-
-test "the encore sums up the song, and what's played after it doesn't count" {
-  tab = start_song()
-  play_slowly(tab, "aa;f")
-  wait(20s)
-  play_slowly(tab, "aaay")
-  wait(2m)
-  play_slowly(tab, "ff")
-  expect caption_of(tab)[1] == "4 of 8 landed cleanly. Two arms alone would have landed 1."
-  credits = tab.texts(css(".credits li"))
-  expect credits[..2] == ["3 left ribs 2 of 3 rescued", "4 right back 1 of 1 rescued"]
-  expect credits.size == 6 and credits[2..].all(credit => credit.ends_with("no misses"))
-}
-
-test "Space starts the song after a drum has been clicked, and holding it doesn't pause" {
-  tab = open_tab("/")
-  tab.click(css("#drum-snare"))
-  tab.key_down("space")
-  tab.key_repeat("space")
-  tab.key_up("space")
-  expect tab.is_visible("Pause") and heard() == [:hit(:snare)]
-}
-
-test "starting over in the middle of the song counts in again at once" {
-  tab = start_song()
-  wait(3060ms)
-  tab.click("Start over")
-  expect band_pitches().last() == 83
-}
-
-test "the timeline fills one pass after another" {
-  tab = start_song()
-  wait(30_010ms)
-  widths =
-    [1, 2, 3].map(pass => tab.attribute(css(".pass:nth-of-type({pass}) div"), "style") else "")
-  expect widths == ["width: 100%;", "width: 50%;", "width: 0%;"]
 }

@@ -1,9 +1,9 @@
 // The tests whose titles begin with a number are the cases that the loop was asked for with, and
 // those that begin with "move" and a number are the cases for Earlier and Later.
 import test_tabs { BrowserTab, css, open_tab, wait }
-import ./audio/speaker { Sound, Speaker }
-import ./helpers { SilentSpeaker, heard }
-import ./rules/kit { Drum }
+import ../audio/speaker { Sound, Speaker }
+import ./support/helpers { SilentSpeaker, heard }
+import ../rules/kit { Drum }
 
 with test_tabs, Speaker = SilentSpeaker {}
 

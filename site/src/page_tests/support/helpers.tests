@@ -1,6 +1,6 @@
 import test_tabs { BrowserTab, css, open_tab, wait }
-import ./audio/band { Note }
-import ./audio/speaker { Sound, Speaker }
+import ../../audio/band { Note }
+import ../../audio/speaker { Sound, Speaker }
 
 pub data SilentSpeaker { is_sleeping: Bool = false }
 
@@ -15,6 +15,9 @@ pub SilentSpeaker is Speaker {
 
 // Every sound that a press has made so far.
 pub fn heard() -> List<Sound> { Speaker.play.calls.map(call => call.args.sound) }
+
+pub fn caption_of(tab: BrowserTab) -> List<Text> { tab.texts(css(".caption > *")) }
+pub fn score_of(tab: BrowserTab) -> List<Text> { tab.texts(css(".score div")) }
 
 pub fn start_song() -> BrowserTab {
   tab = open_tab("/")

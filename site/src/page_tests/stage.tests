@@ -1,7 +1,8 @@
+// What the stage shows, and which drum is at each point of it.
 import test_tabs { BrowserTab, css, open_tab, wait }
-import ./audio/speaker { Speaker }
-import ./helpers { SilentSpeaker, heard, play_slowly, start_song }
-import ./rules/kit { Drum }
+import ../audio/speaker { Speaker }
+import ../rules/kit { Drum }
+import ./support/helpers { SilentSpeaker, heard, play_slowly, start_song }
 
 with test_tabs, Speaker = SilentSpeaker {}
 
@@ -9,6 +10,12 @@ with test_tabs, Speaker = SilentSpeaker {}
 fn stick_tip(tab: BrowserTab, socket: Str) -> Text {
   path = tab.attribute(css("#arm-{socket} .stick"), "d") else panic("the stick has no path")
   path.cut_text("L ").1 else panic("the stick's path has another form")
+}
+
+test "the kit shows twenty keys, and dims the six that two arms can't reach" {
+  tab = open_tab("/")
+  expect tab.texts(css(".piece .letter")).join("") == "QWERTYUIOPASDFGHJKL;"
+  expect tab.texts(css(".too-far .letter")).join("") == "QTYPA;"
 }
 
 test "the hand that plays a drum is drawn on it, and later goes home" {
