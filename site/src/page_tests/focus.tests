@@ -1,7 +1,7 @@
 import random
 import test_tabs { BoundingBox, BrowserTab, css, open_tab, wait }
 import ../audio/speaker { Speaker }
-import ./support/helpers { SilentSpeaker, filled_steps, make_one_note_loop }
+import ./support/helpers { SilentSpeaker, filled_steps, make_one_note_loop, score_of }
 
 with test_tabs, Speaker = SilentSpeaker {}
 
@@ -27,7 +27,7 @@ test "Space pauses the song after the mouse has backed out of a click" {
   wait(500ms)
   tab.press("space")
   expect tab.is_visible("Resume") and filled_steps(tab) == [9]
-  expect tab.texts(css(".score div")) == ["Hits 2", "Misses 0"]
+  expect score_of(tab) == ["Hits 2", "Misses 0"]
 }
 
 test "Space pauses after a double click on Watch a demo or Take over" {

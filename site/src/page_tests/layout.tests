@@ -1,7 +1,7 @@
 // How the page fits each window.
 import test_tabs { BoundingBox, BrowserTab, css, open_blank_tab, open_tab, wait }
 import ../audio/speaker { Speaker }
-import ./support/helpers { SilentSpeaker, grow_eight_arms, heard, start_song }
+import ./support/helpers { SilentSpeaker, grow_eight_arms, heard, loop_size, start_song }
 
 with test_tabs, Speaker = SilentSpeaker {}
 
@@ -97,7 +97,7 @@ test "the loop's panel covers no drum, and leaves the kit nine tenths of its siz
 
   tab.press("space")
   wait(2s)
-  expect tab.texts(css("#loop-size")) == ["Loop: 104 notes"]
+  expect loop_size(tab) == "Loop: 104 notes"
   for (width, height, earlier_width) in earlier_kits {
     kit = kit_in(tab, width, height)
     expect min(kit.width, kit.height * 1120.0 / 675.0) >= 0.9 * earlier_width
@@ -131,7 +131,7 @@ test "a full loop plays through the song, and its large counts fit" {
     }
   }
 
-  expect tab.texts(css("#loop-size")) == ["Loop: 256 notes"] and heard().size == 28 * 256
+  expect loop_size(tab) == "Loop: 256 notes" and heard().size == 28 * 256
 }
 
 // Returns whether the words are shown.

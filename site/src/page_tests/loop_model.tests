@@ -1,10 +1,10 @@
 // A plain loop that follows "The loop" in README.md, and shares no code with the real one. It goes
 // by the song's time in milliseconds, and is compared with the page over random sessions.
 import random
-import test_tabs { BrowserTab, css, open_tab, wait }
+import test_tabs { BrowserTab, open_tab, wait }
 import ../audio/speaker { Speaker }
-import ./support/helpers { SilentSpeaker, heard }
 import ../rules/kit { Drum }
+import ./support/helpers { SilentSpeaker, heard, loop_size }
 
 with test_tabs, Speaker = SilentSpeaker {}
 
@@ -147,6 +147,6 @@ test "the page presses what the plain loop does, in the same order" {
     expect drums == model.pressed and tab.is_checked("Record") == model.is_recording
     notes = model.notes().size
     size = if notes == 0 { "empty" } else { notes.with_noun("note", "notes") }
-    expect tab.texts(css("#loop-size")) == ["Loop: {size}"]
+    expect loop_size(tab) == "Loop: {size}"
   }
 }

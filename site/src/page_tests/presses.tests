@@ -2,7 +2,7 @@
 import test_tabs { BrowserTab, css, open_tab, wait }
 import ../audio/speaker { Sound, Speaker }
 import ../rules/kit { Drum }
-import ./support/helpers { SilentSpeaker, heard, start_song }
+import ./support/helpers { SilentSpeaker, heard, score_of, start_song }
 
 with test_tabs, Speaker = SilentSpeaker {}
 
@@ -119,7 +119,7 @@ test "a finger on a sleeping kit takes no hand, and counts for nothing"
   expect tab.texts(css("[role=status] p")).is_empty()
   for drum in ["gong", "kick", "hi_hat"] { tab.tap(css("#drum-{drum}")) }
   expect tab.texts(css("[role=status] p")) == ["Tap to wake the kit"]
-  expect heard().is_empty() and tab.texts(css(".score div")) == ["Hits 0", "Misses 0"]
+  expect heard().is_empty() and score_of(tab) == ["Hits 0", "Misses 0"]
   for key in ["d", "j"] { tab.press(key) }
   expect heard() == [:hit(:kick), :hit(:hi_hat)]
 }

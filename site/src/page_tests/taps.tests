@@ -1,6 +1,6 @@
 import test_tabs { BrowserTab, css, open_blank_tab, wait }
 import ../audio/speaker { Speaker }
-import ./support/helpers { SilentSpeaker, filled_steps, heard }
+import ./support/helpers { SilentSpeaker, filled_steps, heard, score_of }
 
 with test_tabs, Speaker = SilentSpeaker {}
 
@@ -45,7 +45,7 @@ test "the controls work while another finger is on the snare" {
   wait(875ms)
   tap(tab, "Pause")
   expect heard() == [:hit(:snare), :hit(:snare)] and tab.is_visible("Resume")
-  expect tab.texts(css(".score div")) == ["Hits 2", "Misses 0"]
+  expect score_of(tab) == ["Hits 2", "Misses 0"]
   expect not tab.is_checked("Record") and filled_steps(tab) == [10]
 }
 

@@ -58,9 +58,14 @@ pub fn make_one_note_loop(tab: BrowserTab) {
   tab.press("z")
 }
 
+pub fn loop_size(tab: BrowserTab) -> Text { tab.texts(css("#loop-size")).join("") }
+
+pub fn filled_steps(tab: BrowserTab) -> List<Int> { steps_matching(tab, " div") }
+pub fn lit_steps(tab: BrowserTab) -> List<Int> { steps_matching(tab, ".playing") }
+
 // These count from one, as a person would.
-pub fn filled_steps(tab: BrowserTab) -> List<Int> {
+fn steps_matching(tab: BrowserTab, selector: Str) -> List<Int> {
   List
     .filled_by(32, slot => slot + 1)
-    .filter(step => tab.count(css(".step:nth-child({step}) div")) == 1)
+    .filter(step => tab.count(css(".step:nth-child({step}){selector}")) == 1)
 }
