@@ -1,16 +1,10 @@
 import random
-import test_tabs { BoundingBox, BrowserTab, css, open_tab, wait }
+import test_tabs { BrowserTab, css, open_tab, wait }
 import ../audio/speaker { Speaker }
+import ./support/gestures { Spot, middle_of, spot }
 import ./support/helpers { SilentSpeaker, filled_steps, make_one_note_loop, score_of }
 
 with test_tabs, Speaker = SilentSpeaker {}
-
-fn slide_off(tab: BrowserTab, control: Str) {
-  tab.hover(control)
-  tab.pointer_down()
-  tab.hover(css(".caption"))
-  tab.pointer_up()
-}
 
 test "Space pauses the song after the mouse has backed out of a click" {
   set_time_limit(120s)
@@ -19,7 +13,7 @@ test "Space pauses the song after the mouse has backed out of a click" {
   make_one_note_loop(tab)
   match each("Clear", "Undo", "Later", "Start over", "a right click") {
     "a right click" => tab.right_click("Clear")
-    control => slide_off(tab, control)
+    control => spot(tab, control).slide_off(spot(tab, css(".caption")))
   }
 
   wait(1s)
@@ -44,7 +38,7 @@ test "Space pauses after a double click on Watch a demo or Take over" {
   if doubled == "Watch a demo" { tab.double_click(doubled) } else { tab.click("Watch a demo") }
   wait(25s)
   if doubled == "Take over" {
-    make(if width == 390 { :double_tap } else { :double_click }, tab, tab.bounding_box(doubled))
+    make(if width == 390 { :double_tap } else { :double_click }, spot(tab, doubled))
   }
 
   tab.press("space")
@@ -54,20 +48,25 @@ test "Space pauses after a double click on Watch a demo or Take over" {
 
 type Gesture = click | double_click | right_click | slide_off | tap | double_tap | finger_slide
 
-fn make(gesture: Gesture, tab: BrowserTab, box: BoundingBox) {
-  (page, x, y) = (css("main"), box.x + box.width / 2.0, box.y + box.height / 2.0)
-  tab.point_at(page, x, y)
+fn make(gesture: Gesture, place: Spot) {
+  (tab, page) = (place.tab, css("main"))
+  corner = Spot { tab, x: 5, y: 5 }
+  place.hover()
   match gesture {
-    :double_click => tab.double_click(page)
-    :right_click => tab.right_click(page)
-    :click | :slide_off => {
+    :click => {
       tab.pointer_down()
-      if gesture == :slide_off { tab.point_at(page, 5, 5) }
       tab.pointer_up()
     }
-    :tap | :double_tap | :finger_slide => for _ in 0..(if gesture == :double_tap { 2 } else { 1 }) {
-      tab.finger_down(page, x, y)
-      if gesture == :finger_slide { tab.finger_move(page, 5, 5) }
+    :double_click => tab.double_click(page)
+    :right_click => tab.right_click(page)
+    :slide_off => place.slide_off(corner)
+    :tap | :double_tap => for _ in 0..(if gesture == :double_tap { 2 } else { 1 }) {
+      place.tap()
+      wait(120ms)
+    }
+    :finger_slide => {
+      place.land()
+      tab.finger_move(page, corner.x, corner.y)
       tab.finger_up()
       wait(120ms)
     }
@@ -104,7 +103,7 @@ test "whatever a mouse or a finger has done, Space only pauses or resumes" {
     if dice.below(3) > 0 { add_note(tab) }
     for _ in 0..dice.below(4) { tab.press("shift+tab") }
     boxes = tab.bounding_boxes(css(".loop > *, .buttons > *, input, #drum-snare"))
-    make(Gesture.all[dice.below(Gesture.all.size)], tab, boxes[dice.below(boxes.size)])
+    make(Gesture.all[dice.below(Gesture.all.size)], middle_of(tab, boxes[dice.below(boxes.size)]))
     for _ in 0..2 {
       (work, was_paused) = (work_in(tab), tab.is_visible("Resume"))
       tab.press("space")
