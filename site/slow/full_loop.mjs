@@ -5,8 +5,7 @@ import assert from "node:assert/strict"
 import { test } from "node:test"
 import { setTimeout as sleep } from "node:timers/promises"
 import { withPage } from "../test/support/chromium.mjs"
-
-const keys = "qwertyuiopasdfghjkl;"
+import { keys } from "../test/support/kit.mjs"
 
 // This runs in the page. It notes when each drum is sounded, and by a key or by the loop.
 function watchSounds() {

@@ -1,10 +1,9 @@
 #!/usr/bin/env node
 // Fingers on a page that's too busy to answer one before the next comes.
 import assert from "node:assert/strict"
-import { describe, test } from "node:test"
+import { test } from "node:test"
 import { setTimeout as sleep } from "node:timers/promises"
-import { dice } from "./support/dice.mjs"
-import { hidePointerOfClicks, keys, withPhone } from "./support/kit.mjs"
+import { keys, testRandomFingers, withPhone } from "./support/kit.mjs"
 
 const score = `[...document.querySelectorAll(".score dd")].map(count => Number(count.innerText))`
 
@@ -36,33 +35,25 @@ test("a hundred quick taps on a slow device are a hundred presses", () =>
     assert.equal(hits + misses, 100)
   }))
 
-describe("random fingers", { concurrency: true }, () => {
-  for (const saysPointer of [true, false]) {
-    const browser = saysPointer ? "says" : "doesn't say"
+testRandomFingers("any fingers in any stall make a press each", 1, async (page, pressed, dice) => {
+  const { below, oneOf } = dice
+  const ids = await page.evaluate(`[...document.querySelectorAll(".piece")].map(piece => piece.id)`)
+  const places = await Promise.all(ids.map(id => page.middleOf(`#${id} .cap`)))
+  const head = await page.middleOf("#head")
+  for (let round = 0; round < 20; round++) {
+    const stall = oneOf([0, 250, 900])
+    const steps = [[0, () => page.stall(stall)]]
+    let expected = ""
+    let time = 5
+    for (let id = 0, fingers = 2 + below(4); id < fingers; id++) {
+      const [finger, drum, lasting] = [page.finger(id), below(keys.length), oneOf([20, 50, 150])]
+      steps.push([time, () => finger.land(places[drum])], [time + lasting, finger.lift])
+      if (below(5) === 0) steps.push([time + 10, () => finger.slide(head)])
+      expected += keys[drum]
+      time += oneOf([15, 60, 60, 170, 560])
+    }
 
-    test(`any fingers in any stall make a press each, in a browser that ${browser} whose click it is`, () =>
-      withPhone(async (page, pressed) => {
-        if (!saysPointer) await page.evaluate(`(${hidePointerOfClicks})()`)
-        const ids = await page.evaluate(`[...document.querySelectorAll(".piece")].map(piece => piece.id)`)
-        const places = await Promise.all(ids.map(id => page.middleOf(`#${id} .cap`)))
-        const head = await page.middleOf("#head")
-        const { below, oneOf } = dice(1)
-        for (let round = 0; round < 20; round++) {
-          const stall = oneOf([0, 250, 900])
-          const steps = [[0, () => page.stall(stall)]]
-          let expected = ""
-          let time = 5
-          for (let id = 0, fingers = 2 + below(4); id < fingers; id++) {
-            const [finger, drum, lasting] = [page.finger(id), below(keys.length), oneOf([20, 50, 150])]
-            steps.push([time, () => finger.land(places[drum])], [time + lasting, finger.lift])
-            if (below(5) === 0) steps.push([time + 10, () => finger.slide(head)])
-            expected += keys[drum]
-            time += oneOf([15, 60, 60, 170, 560])
-          }
-
-          await page.perform(steps)
-          assert.equal(await pressed(), expected, `round ${round}, with a stall of ${stall} ms`)
-        }
-      }))
+    await page.perform(steps)
+    assert.equal(await pressed(), expected, `round ${round}, with a stall of ${stall} ms`)
   }
 })

@@ -66,22 +66,21 @@ test("fingers that land on a sleeping kit only wake it, and the next is heard as
   onTouchScreen(async page => {
     assert(await page.evaluate(asksForTap))
     const atRest = await page.evaluate(hands)
-    const fingers = []
-    for (const drum of ["kick", "snare", "hi_hat"]) {
-      fingers.push(await page.middleOf(`#drum-${drum}`))
-      await page.touch(...fingers)
+    const fingers = [0, 1, 2].map(id => page.finger(id))
+    for (const [id, drum] of ["kick", "snare", "hi_hat"].entries()) {
+      await fingers[id].land(await page.middleOf(`#drum-${drum}`))
       assert.deepEqual(await page.evaluate(hands), atRest)
       await sleep(500)
     }
 
-    await page.lift()
+    await Promise.all(fingers.map(finger => finger.lift()))
     await untilAwake(page)
     await assertHeard(page, 0)
     assert.match(await page.evaluate(playLabel), /Start the song/)
 
-    await page.touch(await page.middleOf("#drum-snare"))
+    await fingers[0].land(await page.middleOf("#drum-snare"))
     await assertHeard(page, 1)
-    await page.lift()
+    await fingers[0].lift()
     await sleep(500)
     await assertHeard(page, 1)
   }))
@@ -103,20 +102,11 @@ test("the first tap on the button starts the song, and wakes the kit", () =>
 
 // A browser allows sound as a key or a mouse goes down, but may wait for a finger or a pen to lift.
 const pen = { pointerType: "pen" }
-const inputs = [
-  { name: "key", land: page => page.press("f"), lift() {}, playsAsleep: true },
-  {
-    name: "mouse",
-    land: (page, at) => page.mouseDown(at),
-    lift: (page, at) => page.mouseUp(at),
-    playsAsleep: true,
-  },
-  { name: "finger", land: (page, at) => page.touch(at), lift: page => page.lift() },
-  {
-    name: "pen",
-    land: (page, at) => page.mouseDown(at, pen),
-    lift: (page, at) => page.mouseUp(at, pen),
-  },
+const inputsOf = page => [
+  { name: "key", land: () => page.press("f"), lift() {}, playsAsleep: true },
+  { name: "mouse", land: at => page.mouseDown(at), lift: at => page.mouseUp(at), playsAsleep: true },
+  { name: "finger", ...page.finger() },
+  { name: "pen", land: at => page.mouseDown(at, pen), lift: at => page.mouseUp(at, pen) },
 ]
 
 const fallAsleep = `new Promise(resolve => {
@@ -133,18 +123,18 @@ for (const onDevice of [onDesktop, onTouchScreen]) {
       await page.press("f")
       await untilAwake(page)
       let presses = 1
-      for (const { name, land, lift, playsAsleep } of inputs) {
+      for (const { name, land, lift, playsAsleep } of inputsOf(page)) {
         for (const isAsleep of [true, false]) {
           const what = `a ${name}, with the sound ${isAsleep ? "asleep" : "awake"}`
           if (isAsleep) await page.evaluate(fallAsleep)
           assert.equal(await page.evaluate(asksForTap), isAsleep && hasTouchScreen, `before ${what}`)
 
-          await land(page, snare)
+          await land(snare)
           if (!isAsleep || playsAsleep) presses += 1
           else assert(await page.evaluate(asksForTap), what)
           assert.equal(await page.evaluate("sounds.started"), presses, what)
 
-          await lift(page, snare)
+          await lift(snare)
           await untilAwake(page)
           await assertHeard(page, presses)
         }
@@ -156,7 +146,7 @@ for (const onDevice of [onDesktop, onTouchScreen]) {
       await page.press("f")
       await untilAwake(page)
       await page.evaluate(fallAsleep)
-      await page.touch(await page.middleOf("#head"))
+      await page.finger().land(await page.middleOf("#head"))
       assert(await page.evaluate(asksForTap))
       await page.evaluate("output.resume()")
       await untilAwake(page)
@@ -166,7 +156,7 @@ for (const onDevice of [onDesktop, onTouchScreen]) {
 test("a browser with no sound asks for no tap, and its kit takes fingers", () =>
   withPage("delete window.AudioContext", async page => {
     const atRest = await page.evaluate(hands)
-    await page.touch(await page.middleOf("#drum-snare"))
+    await page.finger().land(await page.middleOf("#drum-snare"))
     assert.notDeepEqual(await page.evaluate(hands), atRest)
     assert(!(await page.evaluate(asksForTap)))
   }, { hasTouchScreen: true }))

@@ -2,9 +2,9 @@
 // Listens to the built page. The claims, and the page's other tests, stop at the Speaker port.
 import assert from "node:assert/strict"
 import { test } from "node:test"
+import { keys as allKeys } from "./support/kit.mjs"
 import { cycles, frames, likeness, peak, record } from "./support/tape.mjs"
 
-const allKeys = "qwertyuiopasdfghjkl;"
 const leftKeys = "qwertasdfg"
 const tooFarForTwoArms = "qtypa;"
 

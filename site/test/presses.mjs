@@ -11,6 +11,7 @@ test("each gesture makes just its own presses, whichever came before it", () =>
       ["#drum-snare", "#drum-kick", "#head", ".caption"].map(selector => page.middleOf(selector)),
     )
     const middle = { button: "middle" }
+    const [finger, otherFinger] = [page.finger(0), page.finger(1)]
     const hold = () => sleep(600)
 
     // Assistive tools differ in the events that they send, and in whether they count their clicks.
@@ -36,15 +37,19 @@ test("each gesture makes just its own presses, whichever came before it", () =>
       ["a drag off the stage", "f", () => page.mouseDown(snare).then(() => page.mouseUp(footer))],
       ["a drag onto the drum", "", () => page.mouseDown(head).then(() => page.mouseUp(snare))],
       ["a tap", "f", () => page.tap(snare)],
-      ["two fingers", "df", () => page.touch(kick).then(() => page.tap(kick, snare))],
-      ["a touch that's cut off", "f", () => page.touch(snare).then(() => page.cancelTouch())],
+      ["two fingers", "df", async () => {
+        await finger.land(kick)
+        await otherFinger.land(snare)
+        await Promise.all([finger.lift(), otherFinger.lift()])
+      }],
+      ["a touch that's cut off", "f", () => finger.land(snare).then(() => page.cutOffFingers())],
     ]
 
     // These are tried once each, apart from the counted click, which follows every gesture.
     const countedClick = ["a counted click", "f", () => hold().then(() => tool("mouseup click", 1))]
     const others = [
       ["a long click", "f", () => page.mouseDown(snare).then(hold).then(() => page.mouseUp(snare))],
-      ["a long touch", "f", () => page.touch(snare).then(hold).then(() => page.lift())],
+      ["a long touch", "f", () => finger.land(snare).then(hold).then(finger.lift)],
       ["a click through a stall", "f", () => stallAt("pointerup").then(() => page.click(snare))],
       ["a tap through a stall", "f", () => stallAt("pointerup").then(() => page.tap(snare))],
       ["a click with a second button down", "f", async () => {
@@ -105,10 +110,10 @@ test("Space only resumes the song, whatever state the browser has left a control
       "a finger is still down on Clear, which has the focus": [
         async () => {
           for (const selector of [".later", ".clear"]) await focusOn(selector)
-          await page.touch(clear)
+          await page.finger().land(clear)
           await sleep(300)
         },
-        () => page.cancelTouch(),
+        () => page.cutOffFingers(),
       ],
       "the window has come back to the front": [async () => {
         await page.click(clear, { button: "right" })

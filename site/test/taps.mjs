@@ -1,10 +1,9 @@
 #!/usr/bin/env node
 // Fingers on the controls, among other fingers and on a busy page.
 import assert from "node:assert/strict"
-import { describe, test } from "node:test"
+import { test } from "node:test"
 import { setTimeout as sleep } from "node:timers/promises"
-import { dice } from "./support/dice.mjs"
-import { hidePointerOfClicks, recordOneNote, withPhone } from "./support/kit.mjs"
+import { recordOneNote, testRandomFingers, withPhone } from "./support/kit.mjs"
 
 const isRecording = `document.querySelector(".loop input").checked`
 
@@ -39,41 +38,33 @@ const targets = [
   { selector: ".caption" },
 ]
 
-describe("random fingers", { concurrency: true }, () => {
-  for (const saysPointer of [true, false]) {
-    const browser = saysPointer ? "says" : "doesn't say"
+testRandomFingers("each finger does just its own job", 2, async (page, pressed, dice) => {
+  const { below, oneOf } = dice
+  await recordOneNote(page)
+  await pressed()
+  const elsewhere = await Promise.all([".clear", "#drum-snare"].map(name => page.middleOf(name)))
+  const places = await Promise.all(targets.map(({ selector }) => page.middleOf(selector)))
+  const expected = await page.evaluate(`(${readControls})()`)
+  for (let round = 0; round < 35; round++) {
+    const stall = oneOf([0, 0, 250, 700])
+    const steps = [[0, () => page.stall(stall)]]
+    let drums = ""
+    let time = 5
+    for (let id = 0, fingers = 1 + below(4); id < fingers; id++) {
+      const [finger, index, away] = [page.finger(id), below(targets.length), oneOf(elsewhere)]
+      const place = places[index]
+      const path = oneOf([[], [], [], [{ ...place, x: place.x + 18 }], [away], [away, place]])
+      steps.push([time, () => finger.land(place)], [time + oneOf([50, 50, 200, 650]), finger.lift])
+      path.forEach((point, move) => steps.push([time + 10 + move * 20, () => finger.slide(point)]))
+      if (path.at(-1) !== away) targets[index].work?.(expected)
+      drums += targets[index].drum ?? ""
+      time += oneOf([15, 70, 220])
+    }
 
-    test(`each finger does just its own job, in a browser that ${browser} whose click it is`, () =>
-      withPhone(async (page, pressed) => {
-        if (!saysPointer) await page.evaluate(`(${hidePointerOfClicks})()`)
-        await recordOneNote(page)
-        await pressed()
-        const elsewhere = await Promise.all([".clear", "#drum-snare"].map(name => page.middleOf(name)))
-        const places = await Promise.all(targets.map(({ selector }) => page.middleOf(selector)))
-        const expected = await page.evaluate(`(${readControls})()`)
-        const { below, oneOf } = dice(2)
-        for (let round = 0; round < 35; round++) {
-          const stall = oneOf([0, 0, 250, 700])
-          const steps = [[0, () => page.stall(stall)]]
-          let drums = ""
-          let time = 5
-          for (let id = 0, fingers = 1 + below(4); id < fingers; id++) {
-            const [finger, index, away] = [page.finger(id), below(targets.length), oneOf(elsewhere)]
-            const place = places[index]
-            const path = oneOf([[], [], [], [{ ...place, x: place.x + 18 }], [away], [away, place]])
-            steps.push([time, () => finger.land(place)], [time + oneOf([50, 50, 200, 650]), finger.lift])
-            path.forEach((point, move) => steps.push([time + 10 + move * 20, () => finger.slide(point)]))
-            if (path.at(-1) !== away) targets[index].work?.(expected)
-            drums += targets[index].drum ?? ""
-            time += oneOf([15, 70, 220])
-          }
-
-          await page.perform(steps)
-          const what = `round ${round}, with a stall of ${stall} ms`
-          assert.deepEqual(await page.evaluate(`(${readControls})()`), expected, what)
-          assert.equal(await pressed(), drums, what)
-        }
-      }))
+    await page.perform(steps)
+    const what = `round ${round}, with a stall of ${stall} ms`
+    assert.deepEqual(await page.evaluate(`(${readControls})()`), expected, what)
+    assert.equal(await pressed(), drums, what)
   }
 })
 
@@ -87,7 +78,7 @@ test("a mouse, a key or an assistive tool works a control just after a finger ha
       document.querySelector(".loop input").focus()`).then(() => page.press(" "))
     let expected = false
     for (const work of [() => page.click(record), key, tool]) {
-      const finger = page.finger(0)
+      const finger = page.finger()
       await finger.land(kick)
       await finger.slide(head)
       for (const before of [() => {}, finger.lift]) {

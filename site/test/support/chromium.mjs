@@ -97,27 +97,8 @@ class Page {
     return this.send("Input.dispatchMouseEvent", { button: "left", clickCount: 1, ...event })
   }
 
-  // Any of these fingers that aren't down yet land.
-  touch(...fingers) {
-    const touchPoints = fingers.map((finger, id) => ({ ...finger, id }))
-    return this.send("Input.dispatchTouchEvent", { type: "touchStart", touchPoints })
-  }
-
-  lift() {
-    return this.send("Input.dispatchTouchEvent", { type: "touchEnd", touchPoints: [] })
-  }
-
-  cancelTouch() {
-    return this.send("Input.dispatchTouchEvent", { type: "touchCancel", touchPoints: [] })
-  }
-
-  async tap(...fingers) {
-    await this.touch(...fingers)
-    await this.lift()
-  }
-
-  // One of several fingers, which lands, slides and lifts whatever the others are doing.
-  finger(id) {
+  // A finger lands, slides and lifts whatever the others are doing. Each needs an id of its own.
+  finger(id = 0) {
     const send = (type, point) =>
       this.send("Input.dispatchTouchEvent", { type, touchPoints: [{ ...point, id }] })
     let place
@@ -126,6 +107,17 @@ class Page {
       slide: point => send("touchMove", (place = point)),
       lift: () => send("touchEnd", place),
     }
+  }
+
+  async tap(point) {
+    const finger = this.finger()
+    await finger.land(point)
+    await finger.lift()
+  }
+
+  // The browser takes away every finger that's down, as it does for an incoming call.
+  cutOffFingers() {
+    return this.send("Input.dispatchTouchEvent", { type: "touchCancel", touchPoints: [] })
   }
 
   stall(ms) {

@@ -1,6 +1,8 @@
-// Tells which drums have sounded in the built page.
+// The kit's keys, and ways to play the built page and tell which drums have sounded.
 import assert from "node:assert/strict"
+import { describe, test } from "node:test"
 import { withPage } from "./chromium.mjs"
+import { dice } from "./dice.mjs"
 
 export const keys = "qwertyuiopasdfghjkl;"
 
@@ -19,7 +21,7 @@ function watchPresses() {
 }
 
 // This runs in the page too. Some browsers call every click a mouse's, even a finger's.
-export function hidePointerOfClicks() {
+function hidePointerOfClicks() {
   const hide = click => Object.defineProperty(click, "pointerType", { value: "mouse" })
   addEventListener("click", hide, { capture: true })
 }
@@ -43,6 +45,22 @@ export function withPhone(steps) {
     await page.resize(844, 390, 1)
     await steps(page, pressed)
   }, { hasTouchScreen: true })
+}
+
+// Runs `steps` on a phone twice, side by side: as Chromium is, and as a browser that doesn't say
+// whose a click is. Its third argument is dice that start from `seed` both times.
+export function testRandomFingers(title, seed, steps) {
+  describe("random fingers", { concurrency: true }, () => {
+    for (const saysPointer of [true, false]) {
+      const browser = saysPointer ? "says" : "doesn't say"
+
+      test(`${title}, in a browser that ${browser} whose click it is`, () =>
+        withPhone(async (page, pressed) => {
+          if (!saysPointer) await page.evaluate(`(${hidePointerOfClicks})()`)
+          await steps(page, pressed, dice(seed))
+        }))
+    }
+  })
 }
 
 // Leaves the song paused, so that the loop makes no sound.
