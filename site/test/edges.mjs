@@ -2,7 +2,7 @@
 // Which drum is played at each point of the picture.
 import assert from "node:assert/strict"
 import { test } from "node:test"
-import { keys, withKit } from "./support/kit.mjs"
+import { keepDrumsStill, keys, withKit } from "./support/kit.mjs"
 
 // This runs in the page. It gives each piece a flat color, whose red is ten times its number, and
 // hides what's drawn over the kit. It leaves alone which shapes are painted, and so what's hit.
@@ -49,9 +49,7 @@ async function pointsToTry(png) {
 for (const [width, height] of [[1280, 800], [740, 360], [667, 375], [520, 560]]) {
   test(`every visible part of a drum plays that drum, at ${width} by ${height}`, () =>
     withKit(async (page, pressed) => {
-      // This keeps a drum still after it's been hit.
-      const features = [{ name: "prefers-reduced-motion", value: "reduce" }]
-      await page.send("Emulation.setEmulatedMedia", { features })
+      await keepDrumsStill(page)
       await page.send("Emulation.setTouchEmulationEnabled", { enabled: true })
       await page.resize(width, height, 3)
       await page.evaluate(`(${paintPieces})()`)

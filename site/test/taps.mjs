@@ -3,7 +3,7 @@
 import assert from "node:assert/strict"
 import { test } from "node:test"
 import { setTimeout as sleep } from "node:timers/promises"
-import { recordOneNote, testRandomFingers, withPhone } from "./support/kit.mjs"
+import { keepDrumsStill, recordOneNote, testRandomFingers, withPhone } from "./support/kit.mjs"
 
 const isRecording = `document.querySelector(".loop input").checked`
 
@@ -115,6 +115,7 @@ test("a double tap doesn't work the control that takes the first one's place, ev
 
 test("a broad finger works a control that it lands just beside, but never from a drum", () =>
   withPhone(async (page, pressed) => {
+    await keepDrumsStill(page)
     await recordOneNote(page)
     const broad = { radiusX: 25, radiusY: 25 }
     const play = await page.evaluate(`document.querySelector("#play").getBoundingClientRect().toJSON()`)

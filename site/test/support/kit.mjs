@@ -63,6 +63,12 @@ export function testRandomFingers(title, seed, steps) {
   })
 }
 
+// A drum that's been hit wobbles, which can take its edge from under the next tap.
+export function keepDrumsStill(page) {
+  const features = [{ name: "prefers-reduced-motion", value: "reduce" }]
+  return page.send("Emulation.setEmulatedMedia", { features })
+}
+
 // Leaves the song paused, so that the loop makes no sound.
 export async function recordOneNote(page) {
   for (const key of "z ") await page.press(key)
