@@ -6,6 +6,7 @@ import { setTimeout as sleep } from "node:timers/promises"
 import { keepDrumsStill, recordOneNote, testRandomFingers, withPhone } from "./support/kit.mjs"
 
 const isRecording = `document.querySelector(".loop input").checked`
+const playLabel = `document.querySelector("#play").innerText`
 
 test("Record takes a tap during which the kick is hit, and one in a stall", () =>
   withPhone(async (page, pressed) => {
@@ -17,22 +18,94 @@ test("Record takes a tap during which the kick is hit, and one in a stall", () =
     assert.equal(await pressed(), "d")
   }))
 
-// This runs in the page.
+// This runs in the page. It counts the steps from one.
 function readControls() {
   return {
     isRecording: document.querySelector(".loop input").checked,
     hasBand: document.querySelector(".buttons input").checked,
-    step: [...document.querySelectorAll(".step")].findIndex(step => step.firstElementChild),
+    step: [...document.querySelectorAll(".step")].findIndex(step => step.firstElementChild) + 1,
   }
 }
+
+// Leaves the song paused at 5 s, with Record off and a snare on the loop's ninth step, or a later one
+// if a busy machine held the press up. `assertMovedBy` goes by where it fell.
+async function makeOneNoteLoop(page) {
+  await page.evaluate(`(${pressOnSteps})({ 9: "KeyF", 17: "KeyZ", 25: "Space" })`)
+  for (const selector of [".loop input", "#play"]) await page.tap(await page.middleOf(selector))
+  await page.until(`${playLabel} === "Resume"`)
+  const read = () => page.evaluate(`(${readControls})()`)
+  const { step } = await read()
+  assert(step >= 9)
+  return {
+    assertMovedBy: async steps =>
+      assert.deepEqual(await read(), { isRecording: false, hasBand: true, step: step + steps }),
+  }
+}
+
+// This runs in the page. It presses each key as its step lights up.
+function pressOnSteps(codes) {
+  for (const [number, code] of Object.entries(codes)) {
+    const watcher = new MutationObserver(() => {
+      watcher.disconnect()
+      document.body.dispatchEvent(new KeyboardEvent("keydown", { code, bubbles: true }))
+    })
+    watcher.observe(document.querySelector(`.step:nth-child(${number})`), { attributes: true })
+  }
+}
+
+test("a pen works a control, but not if it slides off, and nor does a finger that's cut off", () =>
+  withPhone(async (page, pressed) => {
+    const loop = await makeOneNoteLoop(page)
+    assert.equal(await pressed(), "f")
+    const [later, clear, snare] = await Promise.all(
+      [".later", ".clear", "#drum-snare"].map(selector => page.middleOf(selector)),
+    )
+    const pen = { pointerType: "pen" }
+    await page.click(later, pen)
+    await loop.assertMovedBy(1)
+
+    await page.mouseDown(clear, pen)
+    await page.mouseMove(snare, pen)
+    await page.mouseUp(snare, pen)
+    await page.perform([[0, () => page.finger().land(clear)], [50, () => page.cutOffFingers()]])
+    await loop.assertMovedBy(1)
+    assert.equal(await pressed(), "")
+    await page.press(" ")
+    assert.equal(await page.evaluate(playLabel), "Pause")
+  }))
+
+test("two fingers on one control each work it, and two that spread apart don't zoom or scroll", () =>
+  withPhone(async (page, pressed) => {
+    // Chromium zooms only on a screen that says it's a phone's.
+    await page.resize(844, 390, 1, { mobile: true })
+    const loop = await makeOneNoteLoop(page)
+    assert.equal(await pressed(), "f")
+    const [later, caption] = [await page.middleOf(".later"), await page.middleOf(".caption")]
+    const beside = (point, distance) => ({ ...point, x: point.x + distance })
+    await page.perform([
+      ...page.tapAt(0, beside(later, -8), { lasting: 150 }),
+      ...page.tapAt(50, beside(later, 8), { lasting: 150, id: 1 }),
+    ])
+    await loop.assertMovedBy(2)
+
+    await page.perform([-1, 1].flatMap((side, id) => {
+      const finger = page.finger(id)
+      const slides = [40, 70, 100, 130].map(far => [far * 2, () => finger.slide(beside(caption, side * far))])
+      return [[0, () => finger.land(beside(caption, side * 15))], ...slides, [300, finger.lift]]
+    }))
+    const view = "[visualViewport.scale, visualViewport.pageLeft, visualViewport.pageTop]"
+    assert.deepEqual(await page.evaluate(view), [1, 0, 0])
+    assert.equal(await page.evaluate(playLabel), "Resume")
+    assert.equal(await pressed(), "")
+  }))
 
 // What a finger can land on, and what it should do to the controls if it lifts there.
 const targets = [
   { selector: ".loop input", work: state => (state.isRecording = !state.isRecording) },
   { selector: ".loop label span", work: state => (state.isRecording = !state.isRecording) },
   { selector: ".buttons label", work: state => (state.hasBand = !state.hasBand) },
-  { selector: ".earlier", work: state => (state.step = (state.step + 31) % 32) },
-  { selector: ".later", work: state => (state.step = (state.step + 1) % 32) },
+  { selector: ".earlier", work: state => (state.step = (state.step + 30) % 32 + 1) },
+  { selector: ".later", work: state => (state.step = state.step % 32 + 1) },
   { selector: "#drum-kick", drum: "d" },
   { selector: "#drum-timbale", drum: ";" },
   { selector: ".caption" },
@@ -121,7 +194,7 @@ test("a broad finger works a control that it lands just beside, but never from a
     const play = await page.evaluate(`document.querySelector("#play").getBoundingClientRect().toJSON()`)
     for (const label of ["Pause", "Resume"]) {
       await page.perform(page.tapAt(0, { x: play.right + 3, y: play.top + 20, ...broad }))
-      assert.equal(await page.evaluate(`document.querySelector("#play").innerText`), label)
+      assert.equal(await page.evaluate(playLabel), label)
     }
 
     const before = await page.evaluate(`(${readControls})()`)

@@ -30,6 +30,19 @@ test "the chorus's misses are studied, and the new arm can play what was missed"
   expect heard().last() == :hit(:gong)
 }
 
+test "a single miss is forecast, studied and rescued" {
+  tab = start_song()
+  wait(5s)
+  tab.press("q")
+  wait(1s)
+  expect caption_of(tab)[1] == "An arm at the left ribs would have rescued 1 of 1 miss."
+  wait(13s)
+  expect caption_of(tab)[0] == "Studying 1 miss…"
+  wait(2s)
+  expect caption_of(tab)
+    == ["One more arm, at the left ribs!", "It would have rescued 1 of 1 miss."]
+}
+
 test "the most rescues win, though that arm would have spoiled a hit" {
   tab = start_song()
   wait(5s)

@@ -1,7 +1,7 @@
 // Watching a demo, and taking it over.
 import test_tabs { css, open_tab, wait }
 import ../audio/speaker { Speaker }
-import ./support/helpers { SilentSpeaker, caption_of, heard }
+import ./support/helpers { SilentSpeaker, caption_of, heard, score_of }
 
 with test_tabs, Speaker = SilentSpeaker {}
 
@@ -23,6 +23,25 @@ test "the demo drums and misses as a person would, until they take over its arms
   sounds = heard().size
   wait(5s)
   expect heard().size == sounds and tab.count(css(".arm")) == 3 and tab.is_visible("Pause")
+}
+
+test "leaving the tab pauses a demo, and it stays paused as it's taken over" {
+  set_time_limit(120s)
+  tab = open_tab("/")
+  tab.set_frame_rate(4)
+  tab.click("Watch a demo")
+  wait(25_060ms)
+  (score, sounds) = (score_of(tab), heard().size)
+  tab.hide()
+  wait(1m)
+  tab.show()
+  expect caption_of(tab) == ["Paused", "The band will wait. What you play now still counts."]
+  expect tab.count(css(".arm")) == 3 and score_of(tab) == score and tab.is_disabled("Record")
+  tab.click("Take over")
+  expect caption_of(tab)[0] == "Paused" and tab.is_enabled("Record")
+  tab.press("space")
+  wait(5s)
+  expect caption_of(tab)[0] == "Chorus 2" and tab.count(css(".arm")) == 3 and heard().size == sounds
 }
 
 test "starting over ends the demo" {

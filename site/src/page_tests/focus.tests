@@ -121,6 +121,21 @@ fn tab_to(tab: BrowserTab, control: Str) {
   panic("Tab never reached {control}")
 }
 
+test "a control that was tabbed to keeps Space through a drum's key, until it's been used" {
+  set_time_limit(120s)
+  tab = open_tab("/")
+  make_one_note_loop(tab)
+  tab_to(tab, "Undo")
+  wait(1s)
+  for key in ["d", "space"] { tab.press(key) }
+  expect filled_steps(tab).is_empty() and tab.is_visible("Pause")
+  screen = tab.screen()
+  tab.press("ctrl+space")
+  expect tab.screen() == screen
+  tab.press("space")
+  expect tab.is_visible("Resume") and score_of(tab) == ["Hits 2", "Misses 0"]
+}
+
 test "Enter works the same control twice, and Space goes back to the song" {
   set_time_limit(120s)
   tab = open_tab("/")

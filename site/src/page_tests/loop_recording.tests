@@ -1,7 +1,7 @@
 // What the loop writes down, and what Undo and Clear take away.
 import test_tabs { css, open_tab }
 import ../audio/speaker { Sound, Speaker }
-import ./support/helpers { SilentSpeaker, loop_size, score_of }
+import ./support/helpers { SilentSpeaker, loop_size, make_one_note_loop, score_of }
 import ./support/player { Player, start_recording }
 
 with test_tabs, Speaker = SilentSpeaker {}
@@ -80,4 +80,18 @@ test "Undo removes the latest layer that has any notes" {
   player.press_at(13_000, "backspace")
   expect player.tab.screen() == screen and player.listen_to(16_000).is_empty()
   expect score_of(player.tab) == ["Hits 4", "Misses 1"]
+}
+
+test "Record writes nothing in the encore, and begins a layer that the next song fills" {
+  set_time_limit(120s)
+  var player = Player { tab: open_tab("/"), time: 4000 }
+  make_one_note_loop(player.tab)
+  player.press_at(141_000, "z j")
+  expect player.is_recording() and loop_size(player.tab) == "Loop: 1 note"
+  player.start("Play again")
+  player.press_at(2500, "j")
+  expect loop_size(player.tab) == "Loop: 2 notes"
+  player.press_at(5000, "backspace")
+  expect player.listen_to(8000) == [(7000, :hit(:snare))]
+  expect score_of(player.tab) == ["Hits 3", "Misses 0"]
 }

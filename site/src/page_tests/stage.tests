@@ -41,6 +41,29 @@ test "the drummer winces at a click, and gets over it" {
   expect tab.count(css(".mood-calm")) == 1
 }
 
+fn face_of(tab: BrowserTab) -> Text? { tab.attribute(css("#head"), "class") }
+
+test "the drummer rocks out at a third quick press, and wears sunglasses except to wince" {
+  set_time_limit(120s)
+  tab = open_tab("/")
+  tab.set_frame_rate(4)
+  for (key, face) in [("d", "mood-calm"), ("j", "mood-calm"), ("f", "mood-rocking")] {
+    wait(250ms)
+    tab.press(key)
+    expect face_of(tab) == face and tab.is_visible(css(".tongue")) == (key == "f")
+  }
+
+  wait(1s)
+  expect face_of(tab) == "mood-calm"
+  tab.click("Start the song")
+  wait(141s)
+  expect face_of(tab) == "mood-cool"
+  for _ in 0..9 { tab.press("f") }
+  expect face_of(tab) == "mood-wincing"
+  wait(1s)
+  expect face_of(tab) == "mood-cool"
+}
+
 test "a drum can be tapped through the stick that's on it" {
   tab = open_tab("/")
   tab.press("f")

@@ -68,8 +68,8 @@ class Page {
     }
   }
 
-  resize(width, height, deviceScaleFactor) {
-    const screen = { width, height, deviceScaleFactor, mobile: false }
+  resize(width, height, deviceScaleFactor, { mobile = false } = {}) {
+    const screen = { width, height, deviceScaleFactor, mobile }
     return this.send("Emulation.setDeviceMetricsOverride", screen)
   }
 
@@ -82,6 +82,10 @@ class Page {
 
   mouseDown(point, options) {
     return this.#mouse({ type: "mousePressed", ...point, ...options })
+  }
+
+  mouseMove(point, options) {
+    return this.#mouse({ type: "mouseMoved", ...point, ...options })
   }
 
   mouseUp(point, options) {
