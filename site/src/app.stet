@@ -1,16 +1,16 @@
 import ./audio/speaker { Speaker }
 import ./audio/web_speaker { WebSpeaker }
 import ./controls { Controls }
-import ./fingers
-import ./focus
+import ./input/buttons
+import ./input/drums
+import ./input/focus
+import ./input/pointers
 import ./loop_panel { LoopPanel }
-import ./pointers
 import ./rules/kit { Drum }
 import ./rules/looper { Looper }
 import ./rules/show { Show }
 import ./session
 import ./stage { Stage }
-import ./taps
 
 with Speaker = WebSpeaker {}
 
@@ -35,7 +35,12 @@ claim never uses Show.new except [session.first_show]
 
 // Only the player's own presses are recorded, so the loop never records itself or the demo.
 claim never uses Looper.write except [session.press_and_record]
-claim never uses session.press_and_record except [handle_key, pointers.land_on, pointers.click]
+
+claim never uses session.press_and_record except [
+  handle_key,
+  drums.press_on_landing,
+  drums.press_on_click,
+]
 
 // Nor is any of the player's presses left out of it.
 claim never uses session.press except [session.press_and_record, session.keep_time]
@@ -56,7 +61,7 @@ claim never uses session.move_loop except [handle_key, loop_panel.move]
 
 task tend_sound {
   Speaker.prepare()
-  await pointers.watch_sound()
+  await drums.watch_sound()
 }
 
 fn handle_key(event: KeyEvent) {
@@ -95,18 +100,20 @@ view Page() {
     on.keyup={focus.screen_key(event)}
     on.focusin={focus.arrive(event.handle)}
     on.mousedown={focus.point(event)}
+    // No call here reads what another one changes, so their order doesn't matter.
     on.pointerdown={
       focus.give_space_back()
-      fingers.land(event)
-      taps.land(event)
-      pointers.ask_for_tap_if_asleep(event)
+      pointers.note_finger_down(event)
+      buttons.begin_tap(event)
+      drums.ask_for_tap_if_asleep(event)
     }
+    // Nor does it here. But the control has to hear the lift first, as it does, being inside.
     on.pointerup={
-      fingers.lift(event)
-      taps.forget(event)
+      pointers.note_finger_up(event)
+      buttons.forget_tap(event)
       Speaker.wake()
     }
-    on.pointercancel={taps.forget(event)}
+    on.pointercancel={buttons.forget_tap(event)}
     // When it's busy, Chromium may take a sliding finger for a scroll in spite of app.css.
     on.touchmove={event.prevent_default()}
   >
@@ -118,15 +125,15 @@ view Page() {
       class="scene"
       class.recording={session.looper.is_recording}
       role="presentation"
-      on.pointerdown={pointers.land(event)}
-      on.pointerup={pointers.lift(event)}
-      on.pointerleave={pointers.leave(event)}
-      on.click={pointers.click(event)}
+      on.pointerdown={pointers.note_mouse_down(event)}
+      on.pointerup={pointers.note_mouse_up(event)}
+      on.pointerleave={pointers.note_mouse_leaving(event)}
+      on.click={drums.press_on_click(event)}
     >
       <Stage/>
     </div>
     <div class="wake-hint" role="status">
-      if pointers.needs_tap { <p>"Tap to wake the kit"</p> }
+      if drums.needs_tap { <p>"Tap to wake the kit"</p> }
     </div>
     <div class="over-stage"><p class="turn-hint">"Turn sideways for bigger drums."</p></div>
     <LoopPanel/>

@@ -1,9 +1,9 @@
 // The bar under the stage: how far the song has got, what's happening, and the buttons.
 import icons { Icon }
 import ./captions
-import ./focus
+import ./input/buttons
+import ./input/focus
 import ./session
-import ./taps
 import ./timeline { Credits, Timeline }
 
 pub view Controls() {
@@ -22,8 +22,8 @@ pub view Controls() {
     <div class="buttons">
       <label
         role="presentation"
-        on.pointerup={if taps.take_lift(event) { switch_band(not session.has_band) }}
-        on.click={_ = taps.take_click(event)}
+        on.pointerup={if buttons.finish_tap(event) { switch_band(not session.has_band) }}
+        on.click={_ = buttons.screen_click(event)}
       >
         <input
           type="checkbox"
@@ -45,9 +45,9 @@ pub view Controls() {
         id="play"
         class="primary"
         aria-keyshortcuts="Space"
-        on.pointerup={if taps.take_lift(event) { session.play_or_pause() }}
+        on.pointerup={if buttons.finish_tap(event) { session.play_or_pause() }}
         on.click={
-          if taps.take_click(event) { session.play_or_pause() }
+          if buttons.screen_click(event) { session.play_or_pause() }
           focus.allow_enter()
         }
       >
@@ -78,9 +78,9 @@ fn switch_band(is_on: Bool) {
 
 view SideButton(icon: icons.Drawing, label: Str, on.press) {
   <button
-    on.pointerup={if taps.take_lift(event) { on.press() }}
+    on.pointerup={if buttons.finish_tap(event) { on.press() }}
     on.click={
-      if taps.take_click(event) { on.press() }
+      if buttons.screen_click(event) { on.press() }
       focus.give_space_back()
     }
   >

@@ -1,8 +1,8 @@
 // What's in the loop, and its controls.
-import ./focus
+import ./input/buttons
+import ./input/focus
 import ./rules/looper { Direction, Slot, most_notes, slots }
 import ./session
-import ./taps
 
 pub view LoopPanel() {
   live notes = session.looper.notes.size
@@ -22,9 +22,9 @@ pub view LoopPanel() {
     <label
       role="presentation"
       on.pointerup={
-        if taps.take_lift(event) { session.set_recording(not session.looper.is_recording) }
+        if buttons.finish_tap(event) { session.set_recording(not session.looper.is_recording) }
       }
-      on.click={_ = taps.take_click(event)}
+      on.click={_ = buttons.screen_click(event)}
     >
       <input
         type="checkbox"
@@ -70,9 +70,9 @@ view LoopButton(label: Str, shortcut: Shortcut? = none, on.press, ...button) {
     ...
     aria-keyshortcuts={shortcut?.spoken}
     disabled={not session.can_change_loop}
-    on.pointerup={if taps.take_lift(event) { on.press() }}
+    on.pointerup={if buttons.finish_tap(event) { on.press() }}
     on.click={
-      if taps.take_click(event) { on.press() }
+      if buttons.screen_click(event) { on.press() }
       focus.give_space_back()
     }
   >

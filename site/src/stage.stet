@@ -1,4 +1,5 @@
 // The whole picture, from back to front.
+import ./input/drums
 import ./picture/effects { Burst, Glance, Swoosh }
 import ./picture/figure { Badge, Body, Head, Mood }
 import ./picture/limbs { Limb, sleeve_color }
@@ -8,7 +9,6 @@ import ./picture/scenery { Scenery }
 import ./picture/sprouts { Bud, Candidate, Fanfare, MissCount, sprouting }
 import ./picture/timing { ease }
 import ./picture/vector { Vector }
-import ./pointers
 import ./rules/drummer { most_arms }
 import ./rules/kit { Drum }
 import ./session { Stroke }
@@ -45,7 +45,7 @@ pub view Stage() {
 }
 
 view Pressable(drum: Drum, children: view()) {
-  <g data-drum={drum.name} on.pointerdown={pointers.land_on(drum, event)}>children()</g>
+  <g data-drum={drum.name} on.pointerdown={drums.press_on_landing(drum, event)}>children()</g>
 }
 
 view Arms() {

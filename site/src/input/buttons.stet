@@ -1,8 +1,7 @@
 // When a finger works a control. A browser sends a click only for a finger that's alone, so this
 // follows each one from its landing to its lift, and leaves only the other clicks to the browser.
 import browser
-import ./fingers { is_finger }
-import ./focus { control_under }
+import ./pointers { control_under, is_finger }
 
 const double_tap_ms = 500
 
@@ -19,8 +18,8 @@ var landings = Map<Int, Landing>()
 var recent_taps: List<Tap> = []
 
 // These two hear the whole page.
-pub fn land(event: PointerEvent) {
-  forget(event)
+pub fn begin_tap(event: PointerEvent) {
+  forget_tap(event)
   if not is_finger(event) or event.button != 0 { return }
   control = control_under(event.handle) else return
   @recent_taps.retain(tap => could_be_doubled(tap, event))
@@ -30,10 +29,10 @@ pub fn land(event: PointerEvent) {
   @landings[event.id] = Landing { control, x: event.client_x, y: event.client_y }
 }
 
-pub fn forget(event: PointerEvent) { _ = @landings.swap_remove(event.id) }
+pub fn forget_tap(event: PointerEvent) { _ = @landings.swap_remove(event.id) }
 
 // Each control hears these two. This returns whether the lift works the control.
-pub fn take_lift(event: PointerEvent) -> Bool {
+pub fn finish_tap(event: PointerEvent) -> Bool {
   landing = @landings.get(event.id) else return false
   control = landing.control
   place = control.get_bounding_client_rect()
@@ -50,8 +49,8 @@ pub fn take_lift(event: PointerEvent) -> Bool {
 }
 
 // This returns whether the click works the control. A finger's doesn't, even on a switch.
-pub fn take_click(event: PointerEvent) -> Bool {
-  is_spent = fingers.take_own_click(event)
+pub fn screen_click(event: PointerEvent) -> Bool {
+  is_spent = pointers.take_finger_click(event)
   if is_spent { event.prevent_default() }
   not is_spent
 }

@@ -1,7 +1,8 @@
 // Which keys go to the control that has the focus. Having it isn't enough, since a browser gives it
 // to whatever a pointer goes down on, even if no click follows.
 import browser
-import ./session
+import ../session
+import ./pointers { control_under }
 
 // A control takes Space only until it's used, and no key at all if it was only pointed at.
 type Standing = unused | used | pointed_at
@@ -12,10 +13,6 @@ var standing = Standing.pointed_at
 
 pub live takes_space = @standing == :unused
 pub live takes_enter = @standing != :pointed_at
-
-pub fn control_under(event: EventHandle) -> Element? {
-  browser.event_of(event)?.target?.as<Element>()?.closest("button, label")
-}
 
 pub fn arrive(event: EventHandle) {
   control = control_under(event)
