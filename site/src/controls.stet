@@ -1,7 +1,7 @@
 // The bar under the stage: how far the song has got, what's happening, and the buttons.
 import icons { Icon }
 import ./captions
-import ./input/buttons
+import ./input/buttons { Button, Switch }
 import ./input/focus
 import ./session
 import ./timeline { Credits, Timeline }
@@ -20,19 +20,7 @@ pub view Controls() {
       <p>{@caption.detail}</p>
     </div>
     <div class="buttons">
-      <label
-        role="presentation"
-        on.pointerup={if buttons.finish_tap(event) { switch_band(not session.has_band) }}
-        on.click={_ = buttons.screen_click(event)}
-      >
-        <input
-          type="checkbox"
-          role="switch"
-          checked={session.has_band}
-          on.change={switch_band(checked)}
-        />
-        "Band"
-      </label>
+      <Switch is_on={session.has_band} on.switch={switch_band(value)}>"Band"</Switch>
       if session.show.phase is :song(_) {
         if session.is_demo {
           <SideButton icon={icons.hand} label="Take over" on.press={session.take_over()}/>
@@ -41,20 +29,17 @@ pub view Controls() {
       } else {
         <SideButton icon={icons.eye} label="Watch a demo" on.press={watch_demo()}/>
       }
-      <button
+      <Button
         id="play"
         class="primary"
         aria-keyshortcuts="Space"
-        on.pointerup={if buttons.finish_tap(event) { session.play_or_pause() }}
-        on.click={
-          if buttons.screen_click(event) { session.play_or_pause() }
-          focus.allow_enter()
-        }
+        is_main={true}
+        on.press={session.play_or_pause()}
       >
         <Icon name={if session.is_playing { icons.pause } else { icons.play }}/>
         {play_label()}
         <kbd aria-hidden="true">"Space"</kbd>
-      </button>
+      </Button>
     </div>
   </footer>
 }
@@ -71,20 +56,13 @@ fn play_label() -> Str {
 fn start_over() { session.start() }
 fn watch_demo() { session.start(as_demo: true) }
 
+// A `Switch` gives Space back as it's clicked. Band does so as a finger lifts from it too, which
+// shows only if Tab was pressed while that finger was down.
 fn switch_band(is_on: Bool) {
   session.set_band(is_on)
   focus.give_space_back()
 }
 
 view SideButton(icon: icons.Drawing, label: Str, on.press) {
-  <button
-    on.pointerup={if buttons.finish_tap(event) { on.press() }}
-    on.click={
-      if buttons.screen_click(event) { on.press() }
-      focus.give_space_back()
-    }
-  >
-    <Icon name={icon}/>
-    {label}
-  </button>
+  <Button class="side-button" on.press={on.press()}><Icon name={icon}/>{label}</Button>
 }

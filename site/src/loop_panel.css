@@ -11,7 +11,7 @@ p { grid-area: size; }
 .earlier { grid-area: earlier; }
 .steps { grid-area: steps; }
 .later { grid-area: later; }
-label { grid-area: record; }
+.record { grid-area: record; }
 .undo { grid-area: undo; }
 .clear { grid-area: clear; }
 
@@ -40,10 +40,10 @@ label, button {
 }
 
 label span { display: flex; align-items: center; gap: 0.4rem; }
-label:has(:disabled) span { opacity: 0.5; }
-:is(label:has(:enabled), button:enabled):hover { filter: brightness(1.15); }
-input { margin: 0; }
-input:checked { background-color: var(--red); }
+label:has(:global(:disabled)) span { opacity: 0.5; }
+:is(label:has(:global(:enabled)), button:enabled):hover { filter: brightness(1.15); }
+label :global(input) { margin: 0; }
+label :global(input:checked) { background-color: var(--red); }
 kbd { border: 0; background: #fff2; color: inherit; }
 
 @media (max-width: 1100px), (max-height: 560px) {

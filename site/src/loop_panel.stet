@@ -1,6 +1,5 @@
 // What's in the loop, and its controls.
-import ./input/buttons
-import ./input/focus
+import ./input/buttons { Button, Switch }
 import ./rules/looper { Direction, Slot, most_notes, slots }
 import ./session
 
@@ -19,26 +18,15 @@ pub view LoopPanel() {
     <LoopButton class="earlier" label="Earlier" shortcut={:left} on.press={move(:earlier)}/>
     <Steps/>
     <LoopButton class="later" label="Later" shortcut={:right} on.press={move(:later)}/>
-    <label
-      role="presentation"
-      on.pointerup={
-        if buttons.finish_tap(event) { session.set_recording(not session.looper.is_recording) }
-      }
-      on.click={_ = buttons.screen_click(event)}
+    <Switch
+      class="record"
+      shortcut="Z"
+      is_on={session.looper.is_recording}
+      is_disabled={session.is_demo}
+      on.switch={session.set_recording(value)}
     >
-      <input
-        type="checkbox"
-        role="switch"
-        aria-keyshortcuts="Z"
-        checked={session.looper.is_recording}
-        disabled={session.is_demo}
-        on.change={
-          session.set_recording(checked)
-          focus.give_space_back()
-        }
-      />
       <span>"Record" <kbd aria-hidden="true">"Z"</kbd></span>
-    </label>
+    </Switch>
     <LoopButton class="undo" label="Undo" shortcut={:backspace} on.press={undo()}/>
     <LoopButton class="clear" label="Clear" on.press={clear()}/>
   </div>
@@ -66,19 +54,15 @@ table Shortcut | spoken: Str  | cap: Str {
 }
 
 view LoopButton(label: Str, shortcut: Shortcut? = none, on.press, ...button) {
-  <button
+  <Button
     ...
     aria-keyshortcuts={shortcut?.spoken}
     disabled={not session.can_change_loop}
-    on.pointerup={if buttons.finish_tap(event) { on.press() }}
-    on.click={
-      if buttons.screen_click(event) { on.press() }
-      focus.give_space_back()
-    }
+    on.press={on.press()}
   >
     {label}
     if shortcut is some(shown) { <kbd aria-hidden="true">{shown.cap}</kbd> }
-  </button>
+  </Button>
 }
 
 // These have names so that app.stet can claim that no other control moves a note or takes one away.

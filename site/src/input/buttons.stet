@@ -1,6 +1,8 @@
-// When a finger works a control. A browser sends a click only for a finger that's alone, so this
-// follows each one from its landing to its lift, and leaves only the other clicks to the browser.
+// Every control is one of these two views, which tell focus.stet when they've been used. A browser
+// sends a click only for a finger that's alone, so they follow each finger from its landing to its
+// lift, and leave only the other clicks to the browser.
 import browser
+import ./focus
 import ./pointers { control_under, is_finger }
 
 const double_tap_ms = 500
@@ -17,6 +19,49 @@ data Tap { control: Element, place: DOMRect, lifted_at: F64, handled_at: Monoton
 var landings = Map<Int, Landing>()
 var recent_taps: List<Tap> = []
 
+// `is_main` marks the button that does what Space does.
+pub view Button(children: view(), is_main: Bool = false, on.press, ...button) {
+  <button
+    ...
+    on.pointerup={if finish_tap(event) { on.press() }}
+    on.click={
+      if pointers.take_finger_click(event) { event.prevent_default() } else { on.press() }
+      if is_main { focus.allow_enter(event) } else { focus.give_space_back() }
+    }
+  >
+    children()
+  </button>
+}
+
+pub view Switch(
+  children: view(),
+  is_on: Bool,
+  is_disabled: Bool = false,
+  shortcut: Str? = none,
+  on.switch: Bool,
+  ...label,
+) {
+  <label
+    ...
+    role="presentation"
+    on.pointerup={if finish_tap(event) { on.switch(not is_on) }}
+    on.click={if pointers.take_finger_click(event) { event.prevent_default() }}
+  >
+    <input
+      type="checkbox"
+      role="switch"
+      aria-keyshortcuts={shortcut}
+      checked={is_on}
+      disabled={is_disabled}
+      on.change={
+        on.switch(checked)
+        focus.give_space_back()
+      }
+    />
+    children()
+  </label>
+}
+
 // These two hear the whole page.
 pub fn begin_tap(event: PointerEvent) {
   forget_tap(event)
@@ -31,8 +76,8 @@ pub fn begin_tap(event: PointerEvent) {
 
 pub fn forget_tap(event: PointerEvent) { _ = @landings.swap_remove(event.id) }
 
-// Each control hears these two. This returns whether the lift works the control.
-pub fn finish_tap(event: PointerEvent) -> Bool {
+// Returns true if the lift works the control.
+fn finish_tap(event: PointerEvent) -> Bool {
   landing = @landings.get(event.id) else return false
   control = landing.control
   place = control.get_bounding_client_rect()
@@ -46,13 +91,6 @@ pub fn finish_tap(event: PointerEvent) -> Bool {
   })
 
   true
-}
-
-// This returns whether the click works the control. A finger's doesn't, even on a switch.
-pub fn screen_click(event: PointerEvent) -> Bool {
-  is_spent = pointers.take_finger_click(event)
-  if is_spent { event.prevent_default() }
-  not is_spent
 }
 
 fn is_available(control: Element) -> Bool { not control.matches(":disabled, :has(:disabled)") }

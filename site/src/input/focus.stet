@@ -32,8 +32,8 @@ pub fn give_space_back() {
 }
 
 // Enter may repeat the main button however that was worked, since it does no more than Space.
-pub fn allow_enter() {
-  if @holder?.get_attribute("id") == "play" { @standing = :used }
+pub fn allow_enter(click: PointerEvent) {
+  if control_under(click.handle) is some(control) and control == @holder { @standing = :used }
 }
 
 // Whichever control Tab goes to is unused, even if it's the one that had the focus last.
