@@ -9,55 +9,68 @@ import ./loop_panel { LoopPanel }
 import ./rules/kit { Drum }
 import ./rules/looper { Looper }
 import ./rules/show { Show }
-import ./session
+import ./session/conductor
+import ./session/looping
+import ./session/playback
+import ./session/presses
 import ./stage { Stage }
 
 with Speaker = WebSpeaker {}
 
 // No drum sounds unless it's been pressed, by a person, the loop or the demo.
-claim never uses Speaker.play except [session.press]
+claim never uses Speaker.play except [presses.press]
 
 // Nor does a hand move, or a miss count.
-claim never uses Show.play except [session.press]
+claim never uses Show.play except [presses.press]
 
 // Only the song's clock brings an arm nearer, and only starting the song takes one away.
-claim never uses Show.advance except [session.keep_time]
-claim never uses Show.start except [session.start]
+claim never uses Show.advance except [conductor.keep_time]
+claim never uses Show.start except [conductor.start]
 
-claim never uses session.start except [
+claim never uses conductor.start except [
   controls.start_over,
   controls.watch_demo,
-  session.play_or_pause,
+  conductor.play_or_pause,
 ]
 
+// Nothing but the conductor pauses the song, times it, ends a demo or brings the loop in.
+claim never uses playback.set_paused except [conductor.play_or_pause, conductor.pause_when_hidden]
+claim never uses playback.set_step_due_at except [conductor.keep_time]
+claim never uses playback.end_demo except [conductor.take_over, conductor.finish]
+claim never uses looping.play_from except [conductor.start, conductor.take_over]
+
 // A fresh show would free every hand, and forget every miss.
-claim never uses Show.new except [session.first_show]
+claim never uses Show.new except [playback.first_show]
 
 // Only the player's own presses are recorded, so the loop never records itself or the demo.
-claim never uses Looper.write except [session.press_and_record]
+claim never uses Looper.write except [presses.press_and_record]
 
-claim never uses session.press_and_record except [
+claim never uses presses.press_and_record except [
   handle_key,
   drums.press_on_landing,
   drums.press_on_click,
 ]
 
 // Nor is any of the player's presses left out of it.
-claim never uses session.press except [session.press_and_record, session.keep_time]
+claim never uses presses.press except [presses.press_and_record, conductor.keep_time]
 
 // Record goes off by itself only as the song starts or ends.
-claim never uses Looper.set_recording except [session.set_recording, session.start, session.finish]
+claim never uses Looper.set_recording except [
+  looping.set_recording,
+  conductor.start,
+  conductor.finish,
+]
 
 // Only Undo and Clear take a note away. A fresh loop would have lost them all.
-claim never uses Looper.undo except [session.undo_layer]
-claim never uses Looper.clear except [session.clear_loop]
-claim never uses session.undo_layer except [handle_key, loop_panel.undo]
-claim never uses session.clear_loop except [loop_panel.clear]
-claim never uses Looper.new except [session.first_looper]
+claim never uses Looper.undo except [looping.undo_layer]
+claim never uses Looper.clear except [looping.clear]
+claim never uses looping.undo_layer except [handle_key, loop_panel.undo]
+claim never uses looping.clear except [loop_panel.clear]
+claim never uses Looper.new except [looping.first_looper]
 
 // Only Earlier and Later move a note.
-claim never uses Looper.move except [session.move_loop]
-claim never uses session.move_loop except [handle_key, loop_panel.move]
+claim never uses Looper.move except [looping.move]
+claim never uses looping.move except [handle_key, loop_panel.move]
 
 task tend_sound {
   Speaker.prepare()
@@ -70,18 +83,18 @@ fn handle_key(event: KeyEvent) {
   if event.ctrl or event.meta or event.alt { return }
   if Drum.for_key(event.code) is some(drum) {
     event.prevent_default()
-    if not event.repeat { session.press_and_record(drum) }
+    if not event.repeat { presses.press_and_record(drum) }
   } else if event.code == "KeyZ" {
-    use_loop_key(event, () => session.set_recording(not session.looper.is_recording))
+    use_loop_key(event, () => looping.set_recording(not looping.looper.is_recording))
   } else if event.code == "Backspace" {
-    use_loop_key(event, () => session.undo_layer())
+    use_loop_key(event, () => looping.undo_layer())
   } else if event.code == "ArrowLeft" {
-    use_loop_key(event, () => session.move_loop(:earlier))
+    use_loop_key(event, () => looping.move(:earlier))
   } else if event.code == "ArrowRight" {
-    use_loop_key(event, () => session.move_loop(:later))
+    use_loop_key(event, () => looping.move(:later))
   } else if event.code == "Space" and (event.target_is_self or not focus.takes_space) {
     event.prevent_default()
-    if not event.repeat { session.play_or_pause() }
+    if not event.repeat { conductor.play_or_pause() }
   }
 }
 
@@ -107,7 +120,7 @@ view Page() {
       buttons.begin_tap(event)
       drums.ask_for_tap_if_asleep(event)
     }
-    // Nor does it here. But the control has to hear the lift first, as it does, being inside.
+    // Nor does it matter here. A control has already heard the lift by now, as it must.
     on.pointerup={
       pointers.note_finger_up(event)
       buttons.forget_tap(event)
@@ -119,11 +132,11 @@ view Page() {
   >
     <header>
       <h1>"One " <span>"More "</span> <span>"Arm"</span></h1>
-      if session.show.phase != :warm_up { <Score/> }
+      if playback.show.phase != :warm_up { <Score/> }
     </header>
     <div
       class="scene"
-      class.recording={session.looper.is_recording}
+      class.recording={looping.looper.is_recording}
       role="presentation"
       on.pointerdown={pointers.note_mouse_down(event)}
       on.pointerup={pointers.note_mouse_up(event)}
@@ -143,7 +156,7 @@ view Page() {
 
 view Score() {
   <dl class="score">
-    <div><dt>"Hits"</dt><dd>{session.show.score.clean.with_commas()}</dd></div>
-    <div><dt>"Misses"</dt><dd>{session.show.score.clicks.with_commas()}</dd></div>
+    <div><dt>"Hits"</dt><dd>{playback.show.score.clean.with_commas()}</dd></div>
+    <div><dt>"Misses"</dt><dd>{playback.show.score.clicks.with_commas()}</dd></div>
   </dl>
 }

@@ -3,27 +3,29 @@ import icons { Icon }
 import ./captions
 import ./input/buttons { Button, Switch }
 import ./input/focus
-import ./session
+import ./session/backing
+import ./session/conductor
+import ./session/playback
 import ./timeline { Credits, Timeline }
 
 pub view Controls() {
-  live caption = if session.is_paused { captions.paused } else { captions.caption(session.show) }
+  live caption = if playback.is_paused { captions.paused } else { captions.caption(playback.show) }
 
   <footer>
-    match session.show.phase {
+    match playback.show.phase {
       :warm_up => <Timeline steps_done={0} growths={[]}/>
-      :song(step) => <Timeline steps_done={step} growths={session.show.growths}/>
-      :encore => <Credits growths={session.show.growths}/>
+      :song(step) => <Timeline steps_done={step} growths={playback.show.growths}/>
+      :encore => <Credits growths={playback.show.growths}/>
     }
     <div class="caption">
       <h2 aria-live="polite">{@caption.headline}</h2>
       <p>{@caption.detail}</p>
     </div>
     <div class="buttons">
-      <Switch is_on={session.has_band} on.switch={switch_band(value)}>"Band"</Switch>
-      if session.show.phase is :song(_) {
-        if session.is_demo {
-          <SideButton icon={icons.hand} label="Take over" on.press={session.take_over()}/>
+      <Switch is_on={backing.has_band} on.switch={switch_band(value)}>"Band"</Switch>
+      if playback.show.phase is :song(_) {
+        if playback.is_demo {
+          <SideButton icon={icons.hand} label="Take over" on.press={conductor.take_over()}/>
         }
         <SideButton icon={icons.rotate_ccw} label="Start over" on.press={start_over()}/>
       } else {
@@ -34,9 +36,9 @@ pub view Controls() {
         class="primary"
         aria-keyshortcuts="Space"
         is_main={true}
-        on.press={session.play_or_pause()}
+        on.press={conductor.play_or_pause()}
       >
-        <Icon name={if session.is_playing { icons.pause } else { icons.play }}/>
+        <Icon name={if playback.is_playing { icons.pause } else { icons.play }}/>
         {play_label()}
         <kbd aria-hidden="true">"Space"</kbd>
       </Button>
@@ -45,21 +47,21 @@ pub view Controls() {
 }
 
 fn play_label() -> Str {
-  match session.show.phase {
+  match playback.show.phase {
     :warm_up => "Start the song"
-    :song(_) => if session.is_paused { "Resume" } else { "Pause" }
+    :song(_) => if playback.is_paused { "Resume" } else { "Pause" }
     :encore => "Play again"
   }
 }
 
 // These have names so that app.stet can claim that no other control starts the song afresh.
-fn start_over() { session.start() }
-fn watch_demo() { session.start(as_demo: true) }
+fn start_over() { conductor.start() }
+fn watch_demo() { conductor.start(as_demo: true) }
 
 // A `Switch` gives Space back as it's clicked. Band does so as a finger lifts from it too, which
 // shows only if Tab was pressed while that finger was down.
 fn switch_band(is_on: Bool) {
-  session.set_band(is_on)
+  backing.set_band(is_on)
   focus.give_space_back()
 }
 

@@ -1,14 +1,15 @@
 // What's in the loop, and its controls.
 import ./input/buttons { Button, Switch }
 import ./rules/looper { Direction, Slot, most_notes, slots }
-import ./session
+import ./session/looping
+import ./session/playback
 
 pub view LoopPanel() {
-  live notes = session.looper.notes.size
+  live notes = looping.looper.notes.size
 
   <div
     class="loop"
-    class.recording={session.looper.is_recording}
+    class.recording={looping.looper.is_recording}
     role="group"
     aria-label="The loop"
   >
@@ -21,9 +22,9 @@ pub view LoopPanel() {
     <Switch
       class="record"
       shortcut="Z"
-      is_on={session.looper.is_recording}
-      is_disabled={session.is_demo}
-      on.switch={session.set_recording(value)}
+      is_on={looping.looper.is_recording}
+      is_disabled={playback.is_demo}
+      on.switch={looping.set_recording(value)}
     >
       <span>"Record" <kbd aria-hidden="true">"Z"</kbd></span>
     </Switch>
@@ -34,11 +35,11 @@ pub view LoopPanel() {
 
 // Each step is a bar, which is as tall as the step is full.
 view Steps() {
-  live fullness = List.filled_by(slots, slot => session.looper.fullness(Slot(slot)))
+  live fullness = List.filled_by(slots, slot => looping.looper.fullness(Slot(slot)))
 
   <div class="steps" aria-hidden="true">
     for slot, notes in @fullness key slot {
-      <div class="step" class.playing={session.playing_slot == slot}>
+      <div class="step" class.playing={looping.playing_slot == slot}>
         if notes > 0 {
           <div style.height="{F64(notes * 100) / F64(most_notes)}%"></div>
         }
@@ -57,7 +58,7 @@ view LoopButton(label: Str, shortcut: Shortcut? = none, on.press, ...button) {
   <Button
     ...
     aria-keyshortcuts={shortcut?.spoken}
-    disabled={not session.can_change_loop}
+    disabled={not looping.can_change}
     on.press={on.press()}
   >
     {label}
@@ -66,6 +67,6 @@ view LoopButton(label: Str, shortcut: Shortcut? = none, on.press, ...button) {
 }
 
 // These have names so that app.stet can claim that no other control moves a note or takes one away.
-fn move(direction: Direction) { session.move_loop(direction) }
-fn undo() { session.undo_layer() }
-fn clear() { session.clear_loop() }
+fn move(direction: Direction) { looping.move(direction) }
+fn undo() { looping.undo_layer() }
+fn clear() { looping.clear() }

@@ -11,20 +11,21 @@ import ./picture/timing { ease }
 import ./picture/vector { Vector }
 import ./rules/drummer { most_arms }
 import ./rules/kit { Drum }
-import ./session { Stroke }
+import ./session/animation { Stroke }
+import ./session/playback
 
-live round = session.show.round
+live round = playback.show.round
 live drummer = @round.drummer
-live newest_socket = session.show.growths.last()?.socket
-live newest_age = Int(session.now) - session.grown_at
+live newest_socket = playback.show.growths.last()?.socket
+live newest_age = Int(animation.shown_time) - animation.grown_at
 
 pub view Stage() {
   <svg id="stage" viewBox="-560 -370 1120 675" role="group" aria-label="The drum kit">
-    <Scenery is_chorus={session.section == :chorus}/>
-    if session.section == :new_arm and @newest_socket is some(socket) {
+    <Scenery is_chorus={playback.section == :chorus}/>
+    if playback.section == :new_arm and @newest_socket is some(socket) {
       <Fanfare socket={socket} age={@newest_age}/>
     }
-    if session.section is some(section) and section != :study { <Buds/> }
+    if playback.section is some(section) and section != :study { <Buds/> }
     <Body/>
     <Badge arms={@drummer.arms.size}/>
     // The margins all lie under the kit, so that none takes a press from a neighbor.
@@ -35,11 +36,11 @@ pub view Stage() {
       </Pressable>
     }
     <g class="in-front">
-      if session.section is not none { <MissCounts/> }
+      if playback.section is not none { <MissCounts/> }
       <Arms/>
-      if session.section == :study { <Candidates/> }
+      if playback.section == :study { <Candidates/> }
       <Face/>
-      for stroke in session.strokes { <Mark stroke={stroke}/> }
+      for stroke in animation.strokes { <Mark stroke={stroke}/> }
     </g>
   </svg>
 }
@@ -54,7 +55,7 @@ view Arms() {
     // An arm that's called on while it's still growing is full size at once.
     is_growing = arm.socket == @newest_socket and arm.last is none
     <g transform={if is_growing { sprouting(arm.socket, @newest_age) } else { none }}>
-      <Limb socket={arm.socket} pose={Pose(arm, session.now)}/>
+      <Limb socket={arm.socket} pose={Pose(arm, animation.shown_time)}/>
     </g>
   }
 }
@@ -85,14 +86,14 @@ view MissCounts() {
 }
 
 fn rung_for(drum: Drum) -> Int? {
-  hit = try session.strokes.last_where(
+  hit = try animation.strokes.last_where(
     stroke => stroke.press.drum == drum and stroke.outcome is :clean(_)
   )
-  session.age(hit)
+  animation.age(hit)
 }
 
 view Mark(stroke: Stroke) {
-  live age = session.age(stroke)
+  live age = animation.age(stroke)
 
   drum = stroke.press.drum
 
@@ -111,8 +112,8 @@ view Mark(stroke: Stroke) {
 
 // The drummer looks at whatever was pressed last, and nods to it.
 view Face() {
-  if session.strokes.last() is some(latest) {
-    age = session.age(latest)
+  if animation.strokes.last() is some(latest) {
+    age = animation.age(latest)
     gaze = Vector.from(latest.press.drum.place).unit() * (1.0 - ease(age, 200, 800))
     <Head mood={mood()} gaze={gaze} nod={1.0 - ease(age, 0, 200)}/>
   } else {
@@ -122,14 +123,14 @@ view Face() {
 
 fn mood() -> Mood {
   has_missed =
-    session.strokes.any(stroke => stroke.outcome is :glancing(_) and session.age(stroke) < 300)
+    animation.strokes.any(stroke => stroke.outcome is :glancing(_) and animation.age(stroke) < 300)
   if has_missed {
     :wincing
   } else if @drummer.arms.size == most_arms {
     :cool
-  } else if session.section == :new_arm {
+  } else if playback.section == :new_arm {
     :amazed
-  } else if session.strokes.size >= 3 {
+  } else if animation.strokes.size >= 3 {
     :rocking
   } else {
     :calm

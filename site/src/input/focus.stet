@@ -1,7 +1,7 @@
 // Which keys go to the control that has the focus. Having it isn't enough, since a browser gives it
 // to whatever a pointer goes down on, even if no click follows.
 import browser
-import ../session
+import ../session/looping
 import ./pointers { control_under }
 
 // A control takes Space only until it's used, and no key at all if it was only pointed at.
@@ -51,7 +51,7 @@ pub fn screen_key(event: KeyEvent) {
 
 // A button loses the focus while it's unavailable, as Clear does once it's been used.
 task return_to_holder {
-  run while session.can_change_loop
+  run while looping.can_change
 
   await next_draw()
   if @standing == :used and @holder?.as<HTMLElement>() is some(control) { control.focus() }

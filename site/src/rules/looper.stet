@@ -159,7 +159,7 @@ pub fn Looper.clear(edit self) {
 
 // `now` is the song's latest beat, if it's begun and not ended. The loop was silent before the step
 // `playing_since`, so a note that was due then hasn't sounded.
-pub fn Looper.move(edit self, direction: Direction, now: Beat?, playing_since: Int = 0) {
+pub fn Looper.move(edit self, direction: Direction, now: Beat?, playing_since: Int) {
   // Every note goes one step round, and keeps its drum, its layer and its place in the order.
   claim @notes.size == (old @notes).size
   claim every index, was in old @notes {

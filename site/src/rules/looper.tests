@@ -86,11 +86,11 @@ test "a move takes every layer one step round, and Undo still finds the latest" 
   for is_on in [false, true] { looper.set_recording(is_on) }
   looper.write(:gong, on(16))
   written = looper
-  looper.move(:earlier, none)
+  looper.move(:earlier, none, 0)
   expect looper.slots() == [31, 30, 31] and looper.drums_at(on(79)) == [:kick, :gong]
-  looper.move(:later, none)
+  looper.move(:later, none, 0)
   expect looper == written
-  looper.move(:later, none)
+  looper.move(:later, none, 0)
   expect looper.slots() == [1, 0, 1]
   looper.undo()
   expect looper.slots() == [1, 0]
@@ -102,7 +102,7 @@ fn steps_played(take looper: Looper, moves: [(Int, Direction)]) -> List<Int> {
   for step in 0..160 {
     for _ in looper.drums_at(on(Step(step))) { played.push(step) }
     for (after, direction) in moves {
-      if after == step { looper.move(direction, on(Step(step))) }
+      if after == step { looper.move(direction, on(Step(step)), 0) }
     }
   }
 
