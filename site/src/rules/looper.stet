@@ -235,8 +235,8 @@ spec fn is_settled(note: Note, beat: Beat) -> Bool {
   if note.hold is some(hold) and beat.place() is some((lap, _)) { hold.lap != lap }
 }
 
-// However it's been moved, a note is due on exactly one beat of each time round, beginning with the
-// one after it was written.
+// This carries the rule that a note is played once each time round, and is never echoed. However
+// it's been moved, it's due on just one beat of each, beginning with the one after it was written.
 pub proof fn a_note_is_due_once_each_lap(note: Note, beat: Beat, other: Beat) {
   require share_a_lap(beat, other)
   claim if note.is_due(beat) and note.is_due(other) { beat == other }
@@ -249,6 +249,8 @@ pub proof fn a_note_is_due_once_each_lap(note: Note, beat: Beat, other: Beat) {
   }
 }
 
+// This says which beat that is, unless a move is holding the note back. `Looper.move` says when one
+// can be.
 pub proof fn a_settled_note_is_due_on_its_step(note: Note, beat: Beat) {
   require is_settled(note, beat)
   claim note.is_due(beat)
@@ -266,8 +268,11 @@ pub proof fn earlier_then_later_puts_a_note_back(
   claim Note { ..back, hold: note.hold } == note
 }
 
-// From the player's side: a note is pressed once on each later beat that falls on its step.
-pub proof fn a_note_comes_round_once(looper: Looper, note: Note, beat: Beat) {
+// The next two are about drums and not notes, so they add that no other note doubles the drum. They
+// hold only while no move is holding any note back, since that can put one drum on a step twice.
+
+// A note's drum is pressed just once on each later beat that falls on its step.
+pub proof fn a_settled_loop_presses_a_drum_once(looper: Looper, note: Note, beat: Beat) {
   require looper.notes.has(note) and slot_at(beat.step) == note.slot
   require is_in_later_lap(beat, note.written_on)
   require every other in looper.notes { is_settled(other, beat) }
@@ -281,8 +286,8 @@ pub proof fn a_note_comes_round_once(looper: Looper, note: Note, beat: Beat) {
     <= looper.notes.count(other => other.slot == note.slot and other.drum == note.drum)
 }
 
-// Nor is the press that wrote it heard again for a whole time round, however early it was.
-pub proof fn a_press_is_never_echoed(looper: Looper, note: Note, beat: Beat) {
+// Nor is that drum pressed on that step until a whole time round after the note was written.
+pub proof fn a_settled_loop_echoes_no_press(looper: Looper, note: Note, beat: Beat) {
   require looper.notes.has(note) and slot_at(beat.step) == note.slot
   require slot_at(note.written_on.step) == note.slot
   require every other in looper.notes { is_settled(other, beat) }
