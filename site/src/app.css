@@ -32,7 +32,7 @@ header {
 h1 {
   margin: 0;
   color: var(--cream);
-  font-size: clamp(1.2rem, min(3.4vw, 6vh), 4.5rem);
+  font-size: var(--title-size);
   font-weight: 900;
   line-height: 0.9;
   text-transform: uppercase;
@@ -61,42 +61,6 @@ h1 span + span { color: var(--pink); font-size: 1.3em; }
   font-weight: 800;
 }
 
+/* layouts.css says when these words are shown. */
 .over-stage { grid-area: 1 / 1; display: grid; container-type: size; pointer-events: none; }
 .turn-hint { display: none; place-self: end center; margin: 0.8rem 0; color: var(--lilac); white-space: nowrap; }
-
-@media (orientation: portrait) and (max-width: 600px) {
-  h1 { font-size: 3.8vh; }
-  header { padding: 1.2rem; }
-
-  /* The drums go down to 27.5vw below the stage's middle, and the words take 2.1rem under that. */
-  @container (min-height: calc(2 * (27.5vw + 2.1rem))) and (min-width: 15rem) {
-    .turn-hint { display: block; }
-  }
-}
-
-/* On a short phone the title would cover the cymbals. */
-@media (orientation: portrait) and (max-height: 780px) {
-  h1 { font-size: 1.1rem; }
-  header { padding: 0.6rem; }
-}
-
-/* A phone on its side has no height to spare, so the loop's panel stands beside the kit. */
-@media (max-height: 560px) and (min-aspect-ratio: 3 / 2) {
-  main { --panel-width: clamp(7.4rem, 19vw, 10.5rem); }
-  .scene, .wake-hint { padding-right: var(--panel-width); }
-
-  /* The scenery goes on behind the panel. */
-  .scene { overflow: hidden; }
-  .scene :global(#stage) { overflow: visible; }
-}
-
-/* There the kit may reach the left edge, and the title would cover the cymbals. */
-@media (max-height: 560px) and (min-aspect-ratio: 3 / 2) and (max-aspect-ratio: 7 / 4) {
-  h1 { font-size: 2.1vw; }
-}
-
-/* On the shortest phones the panel is wider, which takes the kit nearer to the title too. */
-@media (max-height: 330px) and (min-aspect-ratio: 3 / 2) {
-  main { --panel-width: clamp(10.5rem, 100vw - 23.5rem, 13rem); }
-  h1 { font-size: min(2.1vw, 4vh); }
-}

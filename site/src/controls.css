@@ -21,6 +21,7 @@ kbd { border: 0; background: #1b0e3022; color: inherit; }
   kbd { display: none; }
 }
 
+/* The footer tightens in three steps. In an upright window, layouts.css stacks it. */
 @media (max-width: 1100px), (max-height: 500px) {
   footer { gap: 0.1rem 0.8rem; padding: 0.3rem 0.8rem; font-size: 0.78rem; }
   .caption { height: 3.2rem; }
@@ -41,21 +42,4 @@ kbd { border: 0; background: #1b0e3022; color: inherit; }
   .buttons { gap: 0.3rem; }
   button { width: 3.9rem; padding: 0; font-size: 0.72rem; line-height: 1.2; white-space: normal; }
   #play { min-width: 5rem; }
-}
-
-@media (orientation: portrait) {
-  footer { grid-template-columns: minmax(0, 1fr); padding: 0.8rem; font-size: 0.9rem; }
-  .caption { height: 5.5rem; }
-  h2 { font-size: 1.1rem; }
-  .buttons { flex-wrap: wrap; }
-  button { flex: 1; }
-  #play { flex-basis: 100%; }
-}
-
-/* On a short phone the buttons share one row, to leave room for the loop's panel. */
-@media (orientation: portrait) and (max-width: 600px) and (max-height: 780px) {
-  footer { padding-block: 0 0.5rem; }
-  .buttons { flex-wrap: nowrap; gap: 0.3rem; }
-  button { min-width: 0; padding: 0; line-height: 1.2; white-space: normal; }
-  #play { flex: 1.3; min-width: 0; }
 }

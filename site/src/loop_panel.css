@@ -46,13 +46,14 @@ label :global(input) { margin: 0; }
 label :global(input:checked) { background-color: var(--red); }
 kbd { border: 0; background: #fff2; color: inherit; }
 
+/* Under the kit, the panel tightens in three steps. Beside the kit, layouts.css arranges it. */
 @media (max-width: 1100px), (max-height: 560px) {
   .loop { grid-template-columns: 7.6rem auto minmax(0, 1fr); padding-inline: 0.8rem; }
   .loop, label, button { font-size: 0.8rem; }
 }
 
 /* The count goes above the picture, and each key below its button's name. */
-@media (max-width: 900px), (max-height: 560px) and (min-aspect-ratio: 3 / 2) {
+@media (max-width: 900px) {
   .loop {
     grid-template:
       "earlier size  later record undo clear"
@@ -81,35 +82,4 @@ kbd { border: 0; background: #fff2; color: inherit; }
   }
 
   .loop, label, button { font-size: 0.72rem; }
-}
-
-/* This is the window in which app.css leaves room beside the kit. The score is above the panel. */
-@media (max-height: 560px) and (min-aspect-ratio: 3 / 2) {
-  .loop {
-    grid-area: 1 / 1;
-    place-self: end;
-    z-index: 1;
-    grid-template: "size size" "steps steps" "earlier later" "record record" "undo clear" / 4fr 3fr;
-    gap: 0.2rem;
-    width: var(--panel-width);
-    padding: 0.3rem;
-    border-top-left-radius: var(--radius);
-  }
-
-  .loop, label, button { font-size: 0.72rem; }
-  .steps { grid-template-columns: repeat(16, 1fr); gap: 2px 1px; height: clamp(1.6rem, 8vh, 4rem); }
-  label, button { min-height: clamp(2.1rem, (100vh - 14.5rem) / 3, 2.75rem); }
-}
-
-/* There's no room for a third row of controls, so app.css makes the panel wider. */
-@media (max-height: 330px) and (min-aspect-ratio: 3 / 2) {
-  .loop {
-    grid-template:
-      "size    size   size   size"
-      "earlier steps  steps  later"
-      "record  record record record"
-      "undo    undo   clear  clear"
-      / 2.9rem 1fr 1fr 2.5rem;
-    padding-block: 0.15rem;
-  }
 }
