@@ -30,6 +30,32 @@ test "the chorus's misses are studied, and the new arm can play what was missed"
   expect heard().last() == :hit(:gong)
 }
 
+test "the example in README.md works as shown, early or late in the verse" {
+  set_time_limit(120s)
+  tab = open_tab("/")
+  tab.set_frame_rate(4)
+  for key in ["d", "f", "j"] {
+    tab.press(key)
+    wait(1s)
+  }
+
+  expect tab.texts(css("#drum-gong.too-far .letter")) == ["Q"]
+  tab.press("q")
+  expect heard() == [:hit(:kick), :hit(:snare), :hit(:hi_hat), :click(:gong)]
+  expect tab.texts(css(".glance")) == ["Too far!"]
+  tab.press("space")
+  pressed_at = each(2s, 9999ms)
+  wait(pressed_at)
+  tab.press("q")
+  expect caption_of(tab) == ["Verse 1", "An arm at the left ribs would have rescued 1 of 1 miss."]
+  wait(18s - pressed_at)
+  expect caption_of(tab)[0] == "Studying 1 miss…"
+  wait(2s)
+  expect caption_of(tab)[0] == "One more arm, at the left ribs!" and tab.count(css(".arm")) == 3
+  tab.press("q")
+  expect heard()[4..] == [:click(:gong), :hit(:gong)]
+}
+
 test "a single miss is forecast, studied and rescued" {
   tab = start_song()
   wait(5s)
