@@ -102,7 +102,7 @@ The loop is two bars of sixteenths, which is 32 steps or 4 seconds. It starts wi
 ## Limits
 
 - **A press or a note is judged when the page handles it.** So a stall or a slow device can squeeze two together and make the second a miss, and the counts vary between runs even on a fast, idle machine.
-- **Sounds can be late.** With all 256 notes in the loop, on a desktop processor, a note was 23 ms late at worst, and a key took 19 ms to start its sound. With the processor slowed four times, those were 54 and 37 ms. A press in the page's first moments may also wait for its samples to be made.
+- **Sounds can be late.** With all 256 notes in the loop, on a desktop processor, a note was 23 ms late at worst, and a key took 19 ms to start its sound. With the processor slowed four times, those were 54 and 37 ms, and a busy machine can be later still. A press in the page's first moments may also wait for its samples to be made.
 - **Presses can count without being heard** if the browser is slow to wake the sound for a key, a mouse or an assistive tool. Only the last 80 ms of them are heard when it wakes, so that one hand's drums don't all sound at once.
 - **An assistive tool's click can be taken for a pointer's own.** It then plays no drum, and if it's taken for a finger's it works no control either. That may happen for half a second after a pointer lifts with no click that says whose it is. It always happens to a click that calls itself a finger's, once a finger has been on the page.
 - **Pause turns into Play again as the song ends,** so a key, a click or a lift that comes just too late to pause starts afresh.

@@ -65,6 +65,7 @@ fn switch_band(is_on: Bool) {
   focus.give_space_back()
 }
 
+// It's the class that brings controls.css to another file's button.
 view SideButton(icon: icons.Drawing, label: Str, on.press) {
   <Button class="side-button" on.press={on.press()}><Icon name={icon}/>{label}</Button>
 }
